@@ -1,0 +1,36 @@
+fn starting_at(times: [Str]) -> Text {
+  periods = times.map(from => `{"from":"TIME","rules":[]}`.replace("TIME", from))
+  "\{\"periods\":[{periods.join(",")}]}"
+}
+
+fn is_accepted(text: Str) -> Bool { json.try_decode<Rulebook>(text) is not none }
+
+test "periods cover the day in order" {
+  expect is_accepted(starting_at(["07:00", "11:30"]))
+  expect not is_accepted(starting_at([]))
+  expect not is_accepted(starting_at(["08:00"]))
+  expect not is_accepted(starting_at(["07:00", "07:00"]))
+  expect not is_accepted(starting_at(["07:00", "12:00", "11:00"]))
+}
+
+test "a period is in force from its first second" {
+  rulebook = json.decode<Rulebook>(starting_at(["07:00", "12:00"]))
+  expect rulebook.period_at(12 * clock.hour - 1) == 0
+  expect rulebook.period_at(12 * clock.hour) == 1
+}
+
+test "a rule that makes no sense is refused" {
+  period = `{"periods":[{"from":"07:00","rules":[RULE]}]}`
+  expect is_accepted(period.replace("RULE", `{"pick":"nearest"}`))
+
+  rule = each(
+    `{}`,
+    `{"pick":"luckiest"}`,
+    `{"pick":"nearest","calls":{"floors":{"low":5,"high":4}}}`,
+    `{"pick":"nearest","calls":{"floors":{"low":0,"high":16}}}`,
+    `{"pick":"nearest","calls":{"lit_for_at_least":-1}}`,
+    `{"pick":"nearest","cars":{"status":[]}}`,
+    `{"pick":"nearest","cars":{"load_at_most":13}}`,
+  )
+  expect not is_accepted(period.replace("RULE", rule))
+}

@@ -1,0 +1,13 @@
+// The invented building that everyone runs.
+
+pub const floor_count = 16
+pub const lobby = 0
+pub const top_floor = floor_count - 1
+pub const car_count = 4
+
+// The most people that a car holds.
+pub const capacity = 12
+
+pub type Floor = Int where 0 <= it <= top_floor
+pub type Load = Int where 0 <= it <= capacity
+pub type Direction = up | down
