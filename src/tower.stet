@@ -11,3 +11,8 @@ pub const capacity = 12
 pub type Floor = Int where 0 <= it <= top_floor
 pub type Load = Int where 0 <= it <= capacity
 pub type Direction = up | down
+
+pub fn Direction.opposite(self) -> Direction { if self is :up { :down } else { :up } }
+
+// One side of a floor's hall, with its button and its queue.
+pub data Landing { floor: Floor, direction: Direction }
