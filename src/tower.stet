@@ -2,6 +2,7 @@
 
 pub const floor_count = 16
 pub const lobby = 0
+pub const cafeteria = 8
 pub const top_floor = floor_count - 1
 pub const car_count = 4
 
@@ -9,6 +10,7 @@ pub const car_count = 4
 pub const capacity = 12
 
 pub type Floor = Int where 0 <= it <= top_floor
+pub type CarIndex = Int where 0 <= it < car_count
 pub type Load = Int where 0 <= it <= capacity
 pub type Direction = up | down
 
