@@ -18,3 +18,12 @@ pub fn Direction.opposite(self) -> Direction { if self is :up { :down } else { :
 
 // One side of a floor's hall, with its button and its queue.
 pub data Landing { floor: Floor, direction: Direction }
+
+pub const landings: List<Landing> = List.filled_by(2 * floor_count, index => {
+  Landing { floor: index / 2, direction: if index % 2 == 0 { :up } else { :down } }
+})
+
+// Returns its place in `landings`.
+pub fn Landing.index(self) -> Size { 2 * @floor + Int(@direction is :down) }
+
+expect landings.map(landing => landing.index()) == List.filled_by(32, index => index)

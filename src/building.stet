@@ -1,0 +1,169 @@
+// The tower during one workday: who is where, and which buttons are lit. It decides nothing about
+// where the cars go.
+import ./car { Car, Command }
+import ./clock { Second }
+import ./passenger { Passenger, Rider }
+import ./tower { CarIndex, Landing }
+import ./trip { Trip }
+import ./workday { Workday }
+
+// A lit hall button. It doesn't say how many are waiting, or where they're going.
+pub data Call { landing: Landing, lit_since: Second }
+
+pub type Building {
+  pub readonly workday: Workday,
+  pub readonly now: Second,
+  pub readonly cars: List<Car>,
+  pub readonly calls: List<Call>,  // The oldest comes first.
+  arrived: Size,                   // How many of the workday's passengers have turned up.
+  queues: List<List<Passenger>>,   // One for each landing, in order of arrival.
+  delivered: List<Trip>,
+}
+  claim @cars.size == tower.car_count and @queues.size == tower.landings.size
+  claim @arrived <= @workday.passengers.size
+  claim @now < clock.closing or @arrived == @workday.passengers.size
+  // Everyone who has turned up is in exactly one place.
+  claim every who: Passenger {
+    queuing(@queues, who) + riding(@cars, who) + counted(@delivered, who)
+      == @workday.passengers[..@arrived].count(passenger => passenger == who)
+  }
+
+spec fn queuing(queues: [List<Passenger>], who: Passenger) -> Int {
+  queues.sum(queue => queue.count(passenger => passenger == who))
+}
+
+spec fn riding(cars: [Car], who: Passenger) -> Int { cars.sum(car => aboard(car, who)) }
+
+spec fn aboard(car: Car, who: Passenger) -> Int {
+  car.riders.count(rider => rider.passenger == who)
+}
+
+spec fn counted(trips: [Trip], who: Passenger) -> Int { trips.count(trip => trip.passenger == who) }
+
+pub fn Building.new(take workday: Workday) -> Building {
+  Building {
+    workday,
+    now: clock.opening,
+    cars: List.filled(tower.car_count, Car()),
+    calls: [],
+    arrived: 0,
+    queues: List.filled(tower.landings.size, []),
+    delivered: [],
+  }
+}
+
+pub fn Building.is_in_service(self, car: CarIndex) -> Bool {
+  not @workday.repair.takes_out(car, @now)
+}
+
+// Lets one second pass, with a command for each car.
+pub fn Building.tick(edit self, commands: [Command; tower.car_count]) {
+  require @now < clock.closing
+
+  claim @workday == old @workday and @now == old @now + 1
+
+  for car in 0..tower.car_count {
+    // Open doors stay open for as long as someone goes through them each second.
+    if not (@let_one_out(car) or @let_one_in(car)) { @run_car(car, commands[car]) }
+  }
+
+  @advance_clock()
+  @update_calls()
+}
+
+fn Building.run_car(edit self, car: CarIndex, command: Command) { @cars[car].run(command) }
+
+fn Building.let_one_out(edit self, car: CarIndex) -> Bool {
+  rider = @cars[car].let_out() else return false
+  @delivered.push(Trip { passenger: rider.passenger, fate: :delivered(rider.boarded, @now) })
+  true
+}
+
+fn Building.let_one_in(edit self, car: CarIndex) -> Bool {
+  landing = @landing_served_by(car) else return false
+  passenger = @queues[landing.index()].first() else return false
+  if not @cars[car].let_in(Rider { passenger, boarded: @now }) { return false }
+  _ = @queues[landing.index()].remove(0)
+  true
+}
+
+fn Building.landing_served_by(self, car: CarIndex) -> Landing? {
+  if @is_in_service(car) { @cars[car].landing_served() } else { none }
+}
+
+fn Building.advance_clock(edit self) {
+  require @now < clock.closing
+
+  while @workday.passengers.get(@arrived) is some(next) and next.arrives <= @now + 1 {
+    @queues[next.landing().index()].push(next)
+    @arrived += 1
+  }
+
+  @now += 1
+}
+
+// A button goes dark when a car opens for it. Anyone who's left behind presses it again.
+fn Building.update_calls(edit self) {
+  var served = [false; 2 * tower.floor_count], lit = [false; 2 * tower.floor_count]
+  for car in 0..tower.car_count {
+    if @landing_served_by(car) is some(landing) { served[landing.index()] = true }
+  }
+
+  @calls.retain(call => not served[call.landing.index()])
+  for call in @calls { lit[call.landing.index()] = true }
+  for index, queue in @queues {
+    if not (queue.is_empty() or served[index] or lit[index]) {
+      @calls.push(Call { landing: tower.landings[index], lit_since: @now })
+    }
+  }
+}
+
+// Returns what has become of each of the day's passengers, once the building has closed.
+pub fn Building.trips(self) -> List<Trip> {
+  require @now == clock.closing
+
+  claim every who: Passenger {
+    counted(result, who) == @workday.passengers.count(passenger => passenger == who)
+  }
+
+  // Nobody who's still in a hall is passed off as served.
+  claim every queue in @queues {
+    every passenger in queue { result.has(Trip { passenger, fate: :waiting }) }
+  }
+
+  var trips = copy @delivered
+  for done, car in @cars {
+    invariant every who: Passenger {
+      counted(trips, who) == counted(@delivered, who) + riding(@cars[..done], who)
+    }
+
+    trips += still_riding(car)
+  }
+
+  for done, queue in @queues {
+    invariant every who: Passenger {
+      counted(trips, who)
+        == counted(@delivered, who) + riding(@cars, who) + queuing(@queues[..done], who)
+    }
+
+    trips += still_waiting(queue)
+  }
+
+  trips
+}
+
+fn still_riding(car: Car) -> List<Trip> {
+  claim every who: Passenger { counted(result, who) == aboard(car, who) }
+
+  car.riders.map(rider => Trip { passenger: rider.passenger, fate: :riding(rider.boarded) })
+}
+
+fn still_waiting(queue: [Passenger]) -> List<Trip> {
+  claim every who: Passenger {
+    counted(result, who) == queue.count(passenger => passenger == who)
+  }
+
+  claim every passenger in queue { result.has(Trip { passenger, fate: :waiting }) }
+
+  queue.map(passenger => Trip { passenger, fate: :waiting })
+}
