@@ -2,13 +2,11 @@
 // where the cars go.
 import ./car { Car, Command }
 import ./clock { Second }
+import ./panel { Call }
 import ./passenger { Passenger, Rider }
 import ./tower { CarIndex, Landing }
 import ./trip { Trip }
 import ./workday { Workday }
-
-// A lit hall button. It doesn't say how many are waiting, or where they're going.
-pub data Call { landing: Landing, lit_since: Second }
 
 pub type Building {
   pub readonly workday: Workday,

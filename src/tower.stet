@@ -14,7 +14,9 @@ pub type CarIndex = Int where 0 <= it < car_count
 pub type Load = Int where 0 <= it <= capacity
 pub type Direction = up | down
 
-pub fn Direction.opposite(self) -> Direction { if self is :up { :down } else { :up } }
+pub fn Direction.opposite(self) -> Direction {
+  if self is :up { :down } else { :up }
+}
 
 // One side of a floor's hall, with its button and its queue.
 pub data Landing { floor: Floor, direction: Direction }

@@ -13,7 +13,10 @@ pub data Trip { passenger: Passenger, fate: Fate }
 
 // The seconds from reaching the hall to stepping into a car, or to closing if no car ever came.
 pub fn Trip.wait(self) -> Span {
-  claim if @fate is :waiting { result == clock.closing - @passenger.arrives and result >= 3600 }
+  claim if @fate is :waiting {
+    result == clock.closing - @passenger.arrives and result >= 3600
+  }
+
   claim if @fate is :riding(boarded) | :delivered(boarded, _) {
     result == boarded - @passenger.arrives
   }
