@@ -33,9 +33,11 @@ pub type Car {
 pub fn Car.new() -> Car { Car {} }
 
 // Returns none between floors.
-pub fn Car.floor(self) -> Floor? {
-  if @height % seconds_per_floor == 0 { @height / seconds_per_floor } else { none }
+pub fn floor_at(height: Height) -> Floor? {
+  if height % seconds_per_floor == 0 { height / seconds_per_floor } else { none }
 }
+
+pub fn Car.floor(self) -> Floor? { floor_at(@height) }
 
 pub fn Car.is_full(self) -> Bool { @riders.size == tower.capacity }
 

@@ -11,7 +11,7 @@ pub type ArrivalTime = Int where clock.opening <= it <= last_arrival
 pub data Passenger { person: Size, arrives: ArrivalTime, from: Floor, to: Floor } where from != to
 
 pub fn Passenger.landing(self) -> Landing {
-  Landing { floor: @from, direction: if @to > @from { :up } else { :down } }
+  Landing { floor: @from, direction: tower.way(@from, @to) }
 }
 
 // A passenger who has stepped into a car.

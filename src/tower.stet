@@ -18,6 +18,12 @@ pub fn Direction.opposite(self) -> Direction {
   if self is :up { :down } else { :up }
 }
 
+pub fn way(from: Floor, to: Floor) -> Direction {
+  require from != to
+
+  if to > from { :up } else { :down }
+}
+
 // One side of a floor's hall, with its button and its queue.
 pub data Landing { floor: Floor, direction: Direction }
 
