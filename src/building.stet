@@ -17,7 +17,7 @@ pub type Building {
   queues: List<List<Passenger>>,   // One for each landing, in order of arrival.
   delivered: List<Trip>,
 }
-  claim @cars.size == tower.car_count and @queues.size == tower.landings.size
+  claim @cars.size == tower.car_count and @queues.size == tower.landing_count
   claim @arrived <= @workday.passengers.size
   claim @now < clock.closing or @arrived == @workday.passengers.size
   // Everyone who has turned up is in exactly one place.
@@ -45,7 +45,7 @@ pub fn Building.new(take workday: Workday) -> Building {
     cars: List.filled(tower.car_count, Car()),
     calls: [],
     arrived: 0,
-    queues: List.filled(tower.landings.size, []),
+    queues: List.filled(tower.landing_count, []),
     delivered: [],
   }
 }
@@ -102,7 +102,7 @@ fn Building.advance_clock(edit self) {
 
 // A button goes dark when a car opens for it. Anyone who's left behind presses it again.
 fn Building.update_calls(edit self) {
-  var served = [false; 2 * tower.floor_count], lit = [false; 2 * tower.floor_count]
+  var served = [false; tower.landing_count], lit = [false; tower.landing_count]
   for car in 0..tower.car_count {
     if @landing_served_by(car) is some(landing) { served[landing.index()] = true }
   }

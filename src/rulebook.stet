@@ -36,6 +36,8 @@ pub data Posting { zone: Floors = every_floor, parking: Floor? = none }
 
 pub data Floors { low: Floor, high: Floor } where low <= high, "low can't be above high"
 
+pub fn Floors.has(self, floor: Floor) -> Bool { @low <= floor <= @high }
+
 pub const every_floor = Floors { low: tower.lobby, high: tower.top_floor }
 
 // The highest ranked rule comes first.

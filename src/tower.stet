@@ -4,6 +4,7 @@ pub const floor_count = 16
 pub const lobby = 0
 pub const cafeteria = 8
 pub const top_floor = floor_count - 1
+pub const landing_count = 2 * floor_count
 pub const car_count = 4
 
 // The most people that a car holds.
@@ -27,7 +28,7 @@ pub fn way(from: Floor, to: Floor) -> Direction {
 // One side of a floor's hall, with its button and its queue.
 pub data Landing { floor: Floor, direction: Direction }
 
-pub const landings: List<Landing> = List.filled_by(2 * floor_count, index => {
+pub const landings: List<Landing> = List.filled_by(landing_count, index => {
   Landing { floor: index / 2, direction: if index % 2 == 0 { :up } else { :down } }
 })
 
