@@ -73,3 +73,17 @@ pub fn Rulebook.period_at(self, now: Second) -> Size {
   @periods.find_last_where(period => period.from.second <= now)
     else panic("the first period starts at opening")
 }
+
+// The rules that the tower came with, which set the score to beat.
+pub const house = Rulebook {
+  title: "House rules",
+  periods: [
+    Period {
+      from: WallTime { second: clock.opening },
+      rules: [
+        Rule { cars: CarFilter { status: [:idle, :approaching] }, pick: :nearest },
+        Rule { pick: :fewest_stops },
+      ],
+    },
+  ],
+}
