@@ -1,0 +1,41 @@
+// What waiting costs a player. Lower is better.
+import ./clock { Span }
+import ./trip { Trip }
+
+pub type Seconds = Decimal(1)
+
+fn cost(wait: Span) -> Int { wait * wait }
+
+// Every trip counts, whether or not a car ever came.
+pub fn penalty(trips: [Trip]) -> Int {
+  claim result == trips.sum(trip => trip.wait() * trip.wait())
+
+  trips.sum(trip => cost(trip.wait()))
+}
+
+// Making the longer of two waits longer, to spare the shorter as much, always costs more.
+pub proof fn long_waits_cost_most(longer: Span, shorter: Span, worse: Span, better: Span) {
+  require shorter <= longer < worse and worse + better == longer + shorter
+
+  claim cost(worse) + cost(better) > cost(longer) + cost(shorter)
+}
+
+// Leaving someone in the hall never costs less than picking them up, however late.
+pub proof fn ignoring_never_pays(ignored: Trip, served: Trip) {
+  require ignored.passenger == served.passenger and ignored.fate is :waiting
+
+  claim cost(ignored.wait()) >= cost(served.wait())
+}
+
+// Returns the wait that would give this penalty if every passenger had it, to the nearest tenth.
+pub fn in_seconds(total_penalty: Int, passengers: Int) -> Seconds {
+  require total_penalty >= 0 and passengers > 0
+
+  twentieths = (400 * total_penalty / passengers).isqrt()
+  Seconds.units((twentieths + 1) / 2)
+}
+
+expect in_seconds(3 * 20 * 20, 3) == 20.0
+expect in_seconds(60 * 60, 3) == 34.6
+expect in_seconds(3, 2) == 1.2
+expect in_seconds(5, 3) == 1.3

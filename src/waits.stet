@@ -1,0 +1,53 @@
+// The waiting times of a day's passengers, or of some of them.
+import json { Json }
+import ./score { Seconds }
+import ./trip { Trip }
+
+// Times are in seconds.
+pub data Waits is Json {
+  passengers: Int,
+  delivered: Int,
+  riding: Int,
+  waiting: Int,
+  mean_wait: Seconds,
+  median_wait: Int,
+  wait_95th_percentile: Int,
+  longest_wait: Int,
+  mean_ride: Seconds,
+  penalty: Int,
+  score: Seconds,
+}
+
+pub fn of(trips: [Trip]) -> Waits {
+  require not trips.is_empty()
+
+  claim result.passengers == trips.size
+  claim result.delivered + result.riding + result.waiting == result.passengers
+  claim result.waiting == trips.count(trip => trip.fate is :waiting)
+  claim result.penalty == trips.sum(trip => trip.wait() * trip.wait())
+
+  waits: List<Int> = trips.map(trip => Int(trip.wait())).sorted()
+  penalty = score.penalty(trips)
+  Waits {
+    passengers: trips.size,
+    delivered: trips.count(trip => trip.fate is :delivered(_, _)),
+    riding: trips.count(trip => trip.fate is :riding(_)),
+    waiting: trips.count(trip => trip.fate is :waiting),
+    mean_wait: mean(waits),
+    median_wait: percentile(waits, 50),
+    wait_95th_percentile: percentile(waits, 95),
+    longest_wait: percentile(waits, 100),
+    mean_ride: mean(trips.map(trip => Int(trip.ride()))),
+    penalty,
+    score: score.in_seconds(penalty, trips.size),
+  }
+}
+
+fn mean(seconds: [Int]) -> Seconds {
+  Seconds.units(10 * seconds.sum()).div(seconds.size, :half_up)
+}
+
+// Returns the least value that this share of them don't exceed.
+fn percentile(sorted: [Int], percent: Int) -> Int {
+  sorted[(sorted.size * percent).ceil_div(100) - 1]
+}
