@@ -54,6 +54,11 @@ pub fn Building.is_in_service(self, car: CarIndex) -> Bool {
   not @workday.repair.takes_out(car, @now)
 }
 
+// Returns how many are ahead of this passenger, or none if they aren't waiting.
+pub fn Building.place_in_queue(self, passenger: Passenger) -> Size? {
+  @queues[passenger.landing().index()].find(passenger)
+}
+
 // Lets one second pass, with a command for each car.
 pub fn Building.tick(edit self, commands: [Command; tower.car_count]) {
   require @now < clock.closing
