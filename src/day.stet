@@ -24,6 +24,7 @@ pub fn Day.step(edit self, rulebook: Rulebook) {
 
 // Returns what became of each passenger.
 pub fn play(rulebook: Rulebook, workday: Workday) -> List<Trip> {
+  claim result.size == workday.passengers.size
   claim every who: Passenger {
     result.count(trip => trip.passenger == who)
       == workday.passengers.count(passenger => passenger == who)
@@ -31,5 +32,20 @@ pub fn play(rulebook: Rulebook, workday: Workday) -> List<Trip> {
 
   var day = Day(workday)
   while day.building.now < clock.closing { day.step(rulebook) }
-  day.building.trips()
+  trips = day.building.trips()
+  proof same_size(trips, workday.passengers)
+  trips
+}
+
+proof fn same_size(trips: [Trip], passengers: [Passenger]) {
+  require every who: Passenger {
+    trips.count(trip => trip.passenger == who) == passengers.count(passenger => passenger == who)
+  }
+
+  claim trips.size == passengers.size
+
+  spec travelers = trips.map(trip => trip.passenger)
+  prove every who: Passenger { travelers.count_of(who) == passengers.count_of(who) }
+  prove is_permutation(travelers, passengers)
+  permutation_size(travelers, passengers)
 }

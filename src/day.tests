@@ -1,4 +1,3 @@
-import json
 import ./car
 import ./clock { WallTime }
 import ./rulebook { CallFilter, Floors, Period, Pick, Posting, Rule }

@@ -1,5 +1,6 @@
 // Applies a player's rules. It's given only the rulebook and the panel.
 import ./car { Command }
+import ./clock { Second }
 import ./panel { Call, CarReading, Panel }
 import ./rulebook { CallFilter, Period, Rule, Rulebook, Status }
 import ./steering
@@ -25,7 +26,7 @@ pub fn Dispatcher.decide(edit self, rulebook: Rulebook, panel: Panel) -> [Comman
     uses nothing {
   @forget_stale(rulebook.period_at(panel.now), panel)
   period = rulebook.periods[@period]
-  for rank in 0..period.rules.size { @apply_rule(period, rank, panel) }
+  if not panel.calls.is_empty() { @apply_rules(period, panel) }
 
   var commands = [Command.stay; tower.car_count]
   for car, reading in panel.cars {
@@ -52,60 +53,73 @@ fn Dispatcher.forget_stale(edit self, period: Size, panel: Panel) {
   @period = period
 }
 
-// Offers one rule each call that neither it nor a higher rule has, oldest first.
-fn Dispatcher.apply_rule(edit self, period: Period, rank: Size, panel: Panel) {
-  for call in panel.calls {
-    if @assignment(call.landing) is some(current) and current.rule <= rank { continue }
-    if not fits(call, period.rules[rank].calls, panel) { continue }
-    car = @choose_car(period, period.rules[rank], call.landing, panel) else continue
-    @assignments[call.landing.index()] = Assignment { car, rule: rank }
+// Offers each rule in turn the calls that neither it nor a higher rule has, oldest first.
+fn Dispatcher.apply_rules(edit self, period: Period, panel: Panel) {
+  is_repairing = panel.cars.any(reading => not reading.is_in_service)
+  var stops = @count_stops(panel)
+  for rank, rule in period.rules {
+    for call in panel.calls {
+      current = @assignment(call.landing)
+      if current is some(held) and held.rule <= rank { continue }
+      if not fits(call, rule.calls, panel.now, is_repairing) { continue }
+
+      var other_stops = stops
+      if current is some(held) { other_stops[held.car] -= 1 }
+      car = choose_car(rule, call.landing, period, panel, other_stops) else continue
+
+      @assignments[call.landing.index()] = Assignment { car, rule: rank }
+      stops = other_stops
+      stops[car] += 1
+    }
   }
 }
 
-fn fits(call: Call, filter: CallFilter, panel: Panel) -> Bool {
-  is_repairing = panel.cars.any(reading => not reading.is_in_service)
+// For each car, its lit buttons and the calls that it's been given.
+type Stops = [Int; tower.car_count]
+
+fn Dispatcher.count_stops(self, panel: Panel) -> Stops {
+  var stops = [0; tower.car_count]
+  for car, reading in panel.cars { stops[car] = reading.buttons.count(is_lit => is_lit) }
+  for call in panel.calls {
+    if @assignment(call.landing) is some(held) { stops[held.car] += 1 }
+  }
+
+  stops
+}
+
+fn fits(call: Call, filter: CallFilter, now: Second, is_repairing: Bool) -> Bool {
   filter.floors.has(call.landing.floor)
     and (filter.direction is none or filter.direction == call.landing.direction)
-    and panel.now - call.lit_since >= filter.lit_for_at_least
+    and now - call.lit_since >= filter.lit_for_at_least
     and (filter.during_repair is none or filter.during_repair == is_repairing)
 }
 
-// A tie goes to the nearer car, and then to the first.
-fn Dispatcher.choose_car(
-  self,
-  period: Period,
+// `stops` leaves out this call. A tie goes to the nearer car, and then to the first.
+fn choose_car(
   rule: Rule,
   landing: Landing,
+  period: Period,
   panel: Panel,
+  stops: Stops,
 ) -> CarIndex? {
   var best: (Int, Int, CarIndex)? = none
-  for car in 0..tower.car_count {
-    reading = panel.cars[car]
+  for car, reading in panel.cars {
     if not reading.can_take_calls() or reading.load > rule.cars.load_at_most { continue }
     if rule.cars.in_zone and not period.cars[car].zone.has(landing.floor) { continue }
-
-    stops = @other_stops(car, landing, panel)
-    if not rule.cars.status.has(status(reading, stops, landing)) { continue }
+    if not rule.cars.status.has(status(reading, stops[car], landing)) { continue }
 
     distance = (reading.height - height_of(landing)).abs()
     measure = match rule.pick {
       :nearest => distance
       :emptiest => reading.load
-      :fewest_stops => stops
+      :fewest_stops => stops[car]
     }
 
-    if best is none or (best is some(leader) and (measure, distance, car) < leader) {
-      best = (measure, distance, car)
-    }
+    if best is some(leader) and leader < (measure, distance, car) { continue }
+    best = (measure, distance, car)
   }
 
   best?.2
-}
-
-// Counts a car's lit buttons, and the calls that it's been given apart from this one.
-fn Dispatcher.other_stops(self, car: CarIndex, landing: Landing, panel: Panel) -> Int {
-  panel.cars[car].buttons.count(is_lit => is_lit)
-    + panel.calls.count(call => call.landing != landing and @assignment(call.landing)?.car == car)
 }
 
 fn status(reading: CarReading, other_stops: Int, landing: Landing) -> Status {

@@ -12,6 +12,7 @@ import server/private_rows
 import server/saved_state
 import ./access
 import ./accounts
+import ./practice
 import ./state { database }
 import ./submissions
 
@@ -20,6 +21,7 @@ claim never uses private_rows.read_as except [access.own_rulebook]
 
 fn add_routes(edit router: http.Router<Text>) {
   accounts.add_routes(edit router)
+  practice.add_routes(edit router)
   submissions.add_routes(edit router)
   router.health("/healthz", () => true)
 }

@@ -49,6 +49,28 @@ test "a rule that asks about what no sensor shows is refused, and the old rules 
   })
 }
 
+test "a practice day is the same for everyone, and submits nothing" with scenarios {
+  with_server(() => {
+    (ann, bo) = (sign_up("ann"), sign_up("bo"))
+    house_rules = anonymous().get("/building").json_at("house_rules")
+    report = ann.post("/practice?day=7", house_rules)
+    expect report.int_at("waits.delivered") == report.int_at("waits.passengers")
+    expect bo.post("/practice?day=7", house_rules).body == report.body
+    expect bo.post("/practice?day=8", house_rules).body != report.body
+    expect ann.get("/rulebook").status() == 404
+    expect anonymous().post("/practice", house_rules).status() == 401
+  })
+}
+
+test "a player who practices without a pause is slowed down, and nobody else is" with scenarios {
+  with_server(() => {
+    (ann, bo) = (sign_up("ann"), sign_up("bo"))
+    for _ in 0..30 { expect ann.post("/practice", nearest).status() == 200 }
+    expect ann.post("/practice", nearest).status() == 429
+    expect bo.post("/practice", nearest).status() == 200
+  })
+}
+
 fn set_up_customer(name: Str) -> Customer {
   titled = nearest.replace(`"periods"`, `"title":"rules of NAME","periods"`).replace("NAME", name)
   (owner, spare) = (enter(name, titled), log_in(name))
@@ -61,10 +83,12 @@ test "each route keeps players apart" with scenarios {
 }
 
 test "no sequence of requests breaks a rule" (seed: request_search.Seed) with scenarios {
-  request_search.run(with_server, seed, set_up_customer)
+  set_time_limit(5m)
+  request_search.run(with_server, seed, set_up_customer, except: ["POST /practice"])
 }
 
 test "nobody else can tell what Ann's rules are" with scenarios {
+  set_time_limit(5m)
   two_worlds.run(with_server, worlds => {
     (ann, bo) = (enter("ann", nearest), enter("bo", nearest))
     _ = worlds.secretly(

@@ -29,6 +29,8 @@ pub fn steer(reading: CarReading, given: [Landing], lit: [Call], parking: Floor?
 
 // Returns none if the car has nothing to do after this floor.
 fn way_onward(reading: CarReading, floor: Floor, given: [Landing]) -> Direction? {
+  if given.is_empty() and reading.load == 0 { return none }
+
   first_choice = reading.heading else match given.first() {
     some(oldest) if oldest.floor == floor => oldest.direction
     some(oldest) => tower.way(floor, oldest.floor)

@@ -1,0 +1,50 @@
+// The routes that help a player write rules. They save nothing.
+import json { Json }
+import server/http { Anyone, Request, SignedIn }
+import server/rate
+import server/verbs { Verbs }
+import ./car
+import ./clock { WallTime }
+import ./report { Report }
+import ./rulebook { Rulebook }
+import ./tower
+import ./workday
+
+pub fn add_routes(edit router: http.Router<Text>) {
+  router.read("GET /building", describe_building)
+
+  // This counts as a write because it spends the caller's allowance.
+  // allow(mass-assignment): this rulebook is only played.
+  router.write("POST /practice", practice)
+}
+
+data BuildingFacts is Json {
+  lobby: Int = tower.lobby,
+  cafeteria: Int = tower.cafeteria,
+  top_floor: Int = tower.top_floor,
+  cars: Int = tower.car_count,
+  capacity: Int = tower.capacity,
+  seconds_per_floor: Int = car.seconds_per_floor,
+  seconds_to_open: Int = car.seconds_to_open,
+  seconds_to_close: Int = car.seconds_to_close,
+  opens: WallTime = WallTime { second: clock.opening },
+  closes: WallTime = WallTime { second: clock.closing },
+  house_rules: Rulebook = rulebook.house,
+}
+
+fn describe_building(_: Anyone) -> BuildingFacts { BuildingFacts {} }
+
+// A day takes real work to play, so one player mustn't be able to keep the server busy with them.
+const practice_days = rate.Rate { name: "practice_days", n: 30, per: 1m }
+
+data PracticeDay is http.Query { day: u32 = 1 }
+
+fn practice(
+  caller: SignedIn<Text>,
+  request: Request,
+  wanted: PracticeDay,
+  rulebook: Rulebook,
+) -> Report {
+  rate.enforce(practice_days, caller.id)
+  request.compute(() => report.make(rulebook, workday.draw(wanted.day)))
+}

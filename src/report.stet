@@ -1,0 +1,80 @@
+// What a player is told about one workday under their rules.
+import json { Json }
+import ./clock { WallTime }
+import ./day
+import ./rulebook { Rulebook }
+import ./story { Story }
+import ./tower { Floor }
+import ./trip { Trip }
+import ./waits { Waits }
+import ./wording
+import ./workday { Workday }
+
+pub data Report is Json {
+  repair: RepairNotice,
+  waits: Waits,
+  unluckiest: Story,
+  by_hour: List<HourWaits>,
+  by_floor: List<FloorWaits>,
+}
+
+pub data RepairNotice is Json { car: Text, from: WallTime, until: WallTime }
+
+// These go by when and where each passenger began to wait.
+pub data HourWaits { from: WallTime, waits: Waits }
+pub data FloorWaits { floor: Floor, waits: Waits }
+
+pub fn make(rulebook: Rulebook, workday: Workday) -> Report {
+  require not workday.passengers.is_empty()
+
+  claim result.waits.passengers == workday.passengers.size
+  claim result.waits.delivered + result.waits.riding + result.waits.waiting
+    == workday.passengers.size
+
+  trips = day.play(rulebook, workday)
+  Report {
+    repair: repair_notice(workday),
+    waits: waits.of(trips),
+    unluckiest: story.tell(unluckiest(trips), rulebook, workday),
+    by_hour: by_hour(trips),
+    by_floor: by_floor(trips),
+  }
+}
+
+pub fn repair_notice(workday: Workday) -> RepairNotice {
+  repair = workday.repair
+  RepairNotice {
+    car: wording.car(repair.car),
+    from: WallTime { second: repair.from },
+    until: WallTime { second: repair.until },
+  }
+}
+
+// A tie goes to whoever came first.
+fn unluckiest(trips: [Trip]) -> Trip {
+  claim trips.has(result) and every trip in trips { trip.wait() <= result.wait() }
+
+  trips.min_by(trip => (-trip.wait(), trip.passenger.arrives)) else panic("a day has passengers")
+}
+
+fn by_hour(trips: [Trip]) -> List<HourWaits> {
+  var hours = List<HourWaits>()
+  for second in clock.opening..clock.closing by clock.hour {
+    part = trips.filter(trip => second <= trip.passenger.arrives < second + clock.hour)
+    if not part.is_empty() {
+      hours.push(HourWaits { from: WallTime { second }, waits: waits.of(part) })
+    }
+  }
+
+  hours
+}
+
+fn by_floor(trips: [Trip]) -> List<FloorWaits> {
+  var floors = List<FloorWaits>()
+  for floor in 0..tower.floor_count {
+    part = trips.filter(trip => trip.passenger.from == floor)
+    if not part.is_empty() { floors.push(FloorWaits { floor, waits: waits.of(part) }) }
+  }
+
+  floors
+}
