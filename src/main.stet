@@ -12,17 +12,28 @@ import server/private_rows
 import server/saved_state
 import ./access
 import ./accounts
+import ./nightly
 import ./practice
+import ./results
 import ./state { database }
 import ./submissions
 
 // These are the only ways to look inside a private row.
-claim never uses private_rows.read_as except [access.own_rulebook]
+claim never uses private_rows.read_as except [
+  access.own_rulebook,
+  access.own_report,
+  access.rulebook_for,
+]
+
+// Every player adds work and a report to each night, so their number has a limit.
+const store_options = saved_state.Options { members: members.Options { max_members: 1_000 } }
 
 fn add_routes(edit router: http.Router<Text>) {
   accounts.add_routes(edit router)
   practice.add_routes(edit router)
+  results.add_routes(edit router)
   submissions.add_routes(edit router)
+  nightly.add_work(edit router)
   router.health("/healthz", () => true)
 }
 
@@ -40,7 +51,7 @@ fn main() {
 
   // Check the settings first, since opening the data may upgrade it, and that can't be undone.
   http_config.validate(host)
-  with saved_state.Store = database.open() {
+  with saved_state.Store = database.open(store_options) {
     // Up to four cores serve requests. They share what's provided above, and each has its own
     // copy of anything that's created inside this call.
     cores.each(config.core_count(port), _ => {

@@ -1,8 +1,13 @@
 // These tests run the real server on a simulated network, disk and clock. Each scene starts on
 // Monday 2027-03-01, just after 09:00 UTC.
+import tasks
+import time
 import server/access_test { Customer }
 import server/request_search
-import server/scenarios { TestClient, anonymous, as_user, day, kill, start, wait }
+import server/scenarios {
+  Reply, TestClient, anonymous, as_user, becomes_true, checkpoint, day, kill, move_clock, start,
+  wait,
+}
 import server/two_worlds
 
 const nearest = `{"periods":[{"from":"07:00","rules":[{"pick":"nearest"}]}]}`
@@ -11,12 +16,15 @@ const emptiest = `{"periods":[{"from":"07:00","rules":[{"pick":"emptiest"}]}]}`
 fn with_server(scenario: fn()) { scenarios.run(main, scenario) }
 
 fn sign_up(name: Str) -> TestClient {
-  as_user(name).with_login(anonymous().post("/join", "name={name}&password={name}+password", :form))
+  as_user(name).with_login(anonymous().post("/join", "name={name}&password=mind+the+doors", :form))
 }
 
 fn log_in(name: Str) -> TestClient {
-  as_user(name)
-    .with_login(anonymous().post("/login", "name={name}&password={name}+password", :form))
+  as_user(name).with_login(anonymous().post("/login", "name={name}&password=mind+the+doors", :form))
+}
+
+fn leave(player: TestClient) -> Reply {
+  player.call("DELETE", "/me", `{"password":"mind the doors"}`)
 }
 
 fn enter(name: Str, rulebook: Str) -> TestClient {
@@ -71,9 +79,97 @@ test "a player who practices without a pause is slowed down, and nobody else is"
   })
 }
 
+// Goes on to the next midnight, without waiting for what happens then.
+fn skip_to_midnight() {
+  move_clock(day - Duration.from_ms(checkpoint().at % day.ms()))
+}
+
+fn pass_night() {
+  skip_to_midnight()
+  wait(10s)
+}
+
+test "a rulebook is played every night, until a newer one takes over" with scenarios {
+  with_server(() => {
+    (ann, bo) = (enter("ann", nearest), sign_up("bo"))
+    expect ann.get("/nights/2027-03-01/report").status() == 404
+    pass_night()
+    pass_night()
+    expect ann.put("/rulebook", emptiest).text_at("plays_from") == "2027-03-03"
+    pass_night()
+
+    reports = [1, 2, 3].map(date => ann.get("/nights/2027-03-0{date}/report"))
+    expect reports.map(report => report.text_at("rulebook.periods.0.rules.0.pick"))
+      == ["nearest", "nearest", "emptiest"]
+    expect reports[0].json_at("report") != reports[1].json_at("report")
+    expect bo.get("/nights/2027-03-01/report").status() == 404
+  })
+}
+
+test "everyone plays the same workday" with scenarios {
+  with_server(() => {
+    players = [enter("ann", nearest), enter("bo", nearest), enter("cy", emptiest)]
+    pass_night()
+    [ann, bo, cy] =
+      players.map(player => player.get("/nights/2027-03-01/report")) else panic("three")
+    expect ann.body == bo.body and ann.json_at("report.waits") != cy.json_at("report.waits")
+    expect ann.json_at("report.repair") == cy.json_at("report.repair")
+    expect ann.int_at("report.waits.passengers") == cy.int_at("report.waits.passengers")
+  })
+}
+
+test "whatever fails at midnight, each player is played with the rules that they had in time"
+    with scenarios {
+  set_time_limit(5m)
+  with_server(() => {
+    players = [enter("ann", nearest), enter("bo", nearest)]
+    simulate(() => {
+      skip_to_midnight()
+      _ = tasks.map_index(2, index => players[index].put("/rulebook", emptiest))
+      wait(3s)
+    })
+
+    path = "/nights/2027-03-01/report"
+    expect becomes_true(5m, () => players.all(player => player.get(path).status() == 200))
+    expect players[0].get(path).body == players[1].get(path).body
+    expect players[0].get(path).text_at("rulebook.periods.0.rules.0.pick") == "nearest"
+  })
+}
+
+test "after an outage, the latest workday is played and the others are skipped" with scenarios {
+  with_server(() => {
+    ann = enter("ann", nearest)
+    wait(10s)
+    kill()
+    move_clock(day * 3)
+    start([])
+    wait(10s)
+    expect [1, 2, 3].map(date => ann.get("/nights/2027-03-0{date}/report").status())
+      == [404, 404, 200]
+  })
+}
+
+test "setting the clock back doesn't reopen a night" with scenarios {
+  with_server(() => {
+    ann = enter("ann", nearest)
+    pass_night()
+    report = ann.get("/nights/2027-03-01/report")
+    move_clock(-2h)
+    expect ann.put("/rulebook", emptiest).text_at("plays_from") == "2027-03-02"
+    pass_night()
+    expect report.status() == 200 and ann.get("/nights/2027-03-01/report").body == report.body
+    pass_night()
+    expect ann.get("/nights/2027-03-02/report").contains("emptiest")
+  })
+}
+
 fn set_up_customer(name: Str) -> Customer {
   titled = nearest.replace(`"periods"`, `"title":"rules of NAME","periods"`).replace("NAME", name)
   (owner, spare) = (enter(name, titled), log_in(name))
+  played = time.date(Moment.from_ms(checkpoint().at))
+  pass_night()
+  expect owner.get("/nights/{played}/report").status() == 200
+  expect leave(sign_up("{name}2")).status() == 204
   Customer { people: [owner], leavers: [(spare, spare.new_request("POST", "/logout", ""))] }
 }
 
@@ -104,6 +200,6 @@ test "an old session needs the password to delete the account" with scenarios {
     ann = sign_up("ann")
     wait(day)
     expect ann.delete("/me").status() == 403
-    expect ann.call("DELETE", "/me", `{"password":"ann password"}`).status() == 204
+    expect leave(ann).status() == 204
   })
 }

@@ -3,34 +3,90 @@ import time { Date }
 import server/private_rows { Private }
 import server/saved_state { Tx }
 import server/store
+import ./report { RepairNotice, Report }
 import ./rulebook { Rulebook }
+import ./waits { Waits }
+
+// The seed gives the workday. `house` is how the house rules fared on it.
+pub data Night { seed: u64, repair: RepairNotice, house: Waits }
+
+// A player's part in a night, which anyone may see. `waits` is none until it's been played.
+pub data Entry { name: Text, waits: Waits? = none }
+
+pub data EntryIndexes { player: store.Index<Text>, unplayed: store.Index<Date> }
+
+pub EntryIndexes is store.Indexes<(Date, Text), Entry> {
+  fn add_keys(edit self, key: (Date, Text), entry: Entry) {
+    @player.add(key.1)
+    if entry.waits is none { @unplayed.add(key.0) }
+  }
+}
 
 pub type State {
   // By player and first workday. A rulebook plays until one with a later date takes over, so a new
   // one never disturbs a night that's being played.
   pub rulebooks: store.Table<(Text, Date), Private<Rulebook>> = store.Table(),
+  pub nights: store.Table<Date, Night> = store.Table(),
+  pub entries: store.Table<(Date, Text), Entry, store.InMemory, EntryIndexes> = store.Table(),
+  pub reports: store.Table<(Text, Date), Private<Report>> = store.Table(),
 }
 
 pub State is store.Tables
 
 pub const database = saved_state.Database<State>.new()
 
+pub fn State.last_night(self) -> Date? { @nights.all().reversed().limit(1).keys().first() }
+
+// A workday is closed to new rules once it, or a later one, has been drawn.
+pub fn State.is_closed(self, date: Date) -> Bool { @last_night() is some(last) and date <= last }
+
 // The library calls this as the member who has left.
 pub fn State.remove_member(edit self, edit tx: Tx, _member_id: Str) {
-  State { rulebooks: _ } = self  // A new table won't compile until it's listed here.
+  // A new table won't compile until it's listed here.
+  State { rulebooks: _, nights: _, entries: _, reports: _ } = self
+
   _ = @rulebooks.remove_range(:under(tx.user_id))
+  _ = @reports.remove_range(:under(tx.user_id))
+  for key in @entries.all_with_key(it => it.player, tx.user_id).keys() { @entries.remove(key) }
 }
 
 pub State is saved_state.Stored {
   keeps_members = true
+  keeps_jobs = true
 
   fn rules(before: State, after: State, edit tx: Tx) {
-    State { rulebooks } = after  // A new table won't compile until it's listed here.
+    State { rulebooks, nights, entries, reports } = after  // A new table has to be listed here.
 
     own_rulebooks = rulebooks.all_changes(before.rulebooks, ((player, _), _, new) => {
       player == tx.user_id and (new is none or new?.owner == player)
     })
 
     tx.guard_rule("a player can change only their own rulebooks", own_rulebooks)
+
+    in_time = rulebooks.all_changes(before.rulebooks, ((_, since), _, new) => {
+      new is none or not before.is_closed(since)
+    })
+
+    tx.guard_rule("no rules are submitted for a workday that's been drawn", in_time)
+
+    drawn_once = nights.all_changes(before.nights, (date, _, _) => not before.is_closed(date))
+    tx.guard_rule("nights are drawn in order, and never change", drawn_once)
+
+    played_once = entries.all_changes(before.entries, ((date, player), was, new) => {
+      match (was, new) {
+        (none, _) => nights.has(date) and not before.nights.has(date)
+        (some(earlier), some(_)) => earlier.waits is none
+        (some(_), none) => player == tx.user_id
+      }
+    })
+
+    tx.guard_rule("an entry is made at the draw, and its result never changes", played_once)
+
+    true_reports = reports.all_changes(before.reports, ((player, _), was, new) => match new {
+      some(report) => was is none and report.owner == player
+      none => player == tx.user_id
+    })
+
+    tx.guard_rule("a report belongs to its player, and never changes", true_reports)
   }
 }

@@ -1,35 +1,95 @@
 // These tests break each rule in `State.rules` on purpose. The routes never do, so nothing else
 // would notice if a rule were weakened or removed.
+import ./story { Story }
 import ./clock { WallTime }
-import ./rulebook { Period }
+import ./passenger { Passenger }
+import ./trip { Trip }
 
+const sunday = Date { year: 2027, month: 2, day: 28 }
 const monday = Date { year: 2027, month: 3, day: 1 }
+const tuesday = Date { year: 2027, month: 3, day: 2 }
 
-// Returns whether the rules let `user_id` make this edit, after Ann has submitted for Monday.
+const noon = WallTime { second: 12 * clock.hour }
+const repair = RepairNotice { car: "A", from: noon, until: noon }
+
+fn waits_from(arrives: Int) -> Waits {
+  waits.of([Trip { passenger: Passenger { person: 0, arrives, from: 0, to: 1 }, fate: :waiting }])
+}
+
+fn night(seed: u64) -> Night { Night { seed, repair, house: waits_from(noon.second) } }
+
+fn result(arrives: Int) -> Entry { Entry { name: "", waits: waits_from(arrives) } }
+
+fn rulebook_of(owner: Str) -> Private<Rulebook> { Private(owner, rulebook.house) }
+
+fn report_of(owner: Str, name: Str = "") -> Private<Report> {
+  unluckiest = Story { name, from: 0, to: 1, wait: 0, lines: [] }
+  Private(owner, Report {
+    repair,
+    waits: waits_from(noon.second),
+    unluckiest,
+    by_hour: [],
+    by_floor: [],
+  })
+}
+
+// Monday has been drawn. Ann's turn has been played, and Bo's hasn't.
+fn on_monday_night() -> State {
+  var state = State {}
+  for player in ["ann", "bo"] { state.rulebooks.put((player, monday), rulebook_of(player)) }
+  state.nights.put(monday, night(1))
+  state.entries.put((monday, "ann"), result(noon.second))
+  state.reports.put(("ann", monday), report_of("ann"))
+  state.entries.put((monday, "bo"), Entry { name: "" })
+  state
+}
+
+// The nightly work has "" for its user.
 fn is_allowed(user_id: Str, make_edit: fn(edit State)) -> Bool {
-  var before = State {}
-  before.rulebooks.put(("ann", monday), rulebook_of("ann"))
+  before = on_monday_night()
   var after = copy before, tx = saved_state.fake_tx(user_id, Moment.epoch())
   make_edit(edit after)
   saved_state.run_rules(before, after, edit tx)
   tx.broken_rule is none
 }
 
-fn rulebook_of(owner: Str) -> Private<Rulebook> {
-  period = Period { from: WallTime { second: clock.opening }, rules: [] }
-  Private(owner, Rulebook { periods: [period] })
-}
-
 test "a player can change only their own rulebooks" {
-  expect is_allowed("bo", state => state.rulebooks.put(("bo", monday), rulebook_of("bo")))
-  expect not is_allowed("bo", state => state.rulebooks.put(("bo", monday), rulebook_of("ann")))
-  expect not is_allowed("bo", state => state.rulebooks.put(("cy", monday), rulebook_of("cy")))
+  expect is_allowed("bo", state => state.rulebooks.put(("bo", tuesday), rulebook_of("bo")))
+  expect not is_allowed("bo", state => state.rulebooks.put(("bo", tuesday), rulebook_of("ann")))
+  expect not is_allowed("bo", state => state.rulebooks.put(("cy", tuesday), rulebook_of("cy")))
   expect not is_allowed("bo", state => state.rulebooks.remove(("ann", monday)))
 }
 
+test "no rules are submitted for a workday that's been drawn" {
+  date = each(sunday, monday)
+  expect not is_allowed("cy", state => state.rulebooks.put(("cy", date), rulebook_of("cy")))
+}
+
+test "nights are drawn in order, and never change" {
+  expect is_allowed("", state => state.nights.put(tuesday, night(2)))
+  expect not is_allowed("", state => state.nights.put(sunday, night(2)))
+  expect not is_allowed("", state => state.nights.put(monday, night(2)))
+  expect not is_allowed("", state => state.nights.remove(monday))
+}
+
+test "an entry is made at the draw, and its result never changes" {
+  expect is_allowed("", state => state.entries.put((monday, "bo"), result(clock.opening)))
+  expect not is_allowed("", state => state.entries.put((monday, "ann"), result(clock.opening)))
+  expect not is_allowed("", state => state.entries.put((monday, "cy"), Entry { name: "" }))
+  expect not is_allowed("", state => state.entries.put((tuesday, "bo"), Entry { name: "" }))
+  expect not is_allowed("bo", state => state.entries.remove((monday, "ann")))
+}
+
+test "a report belongs to its player, and never changes" {
+  expect is_allowed("", state => state.reports.put(("bo", monday), report_of("bo")))
+  expect not is_allowed("", state => state.reports.put(("bo", monday), report_of("ann")))
+  expect not is_allowed("", state => state.reports.put(("ann", monday), report_of("ann", "Zoe")))
+  expect not is_allowed("bo", state => state.reports.remove(("ann", monday)))
+}
+
 test "a removed member's rows are deleted, and nobody else's are" {
-  var state = State {}, tx = saved_state.fake_tx("ann", Moment.epoch())
-  for owner in ["ann", "bo"] { state.rulebooks.put((owner, monday), rulebook_of(owner)) }
+  var state = on_monday_night(), tx = saved_state.fake_tx("ann", Moment.epoch())
   state.remove_member(edit tx, "ann")
   expect state.rulebooks.all().keys() == [("bo", monday)]
+  expect state.entries.all().keys() == [(monday, "bo")] and state.reports.size() == 0
 }

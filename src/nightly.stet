@@ -1,0 +1,71 @@
+// The night's work. One change draws the workday and enters every player, and then a job for each
+// plays their rules, so that a restart loses nothing and slow rules hold up no request.
+import cores
+import error
+import json { Json }
+import time { Date }
+import server/http
+import server/jobs
+import server/private_rows { Private }
+import server/saved_state { Tx }
+import ./access
+import ./day
+import ./report { Report }
+import ./rulebook
+import ./state { database, Entry, Night, State }
+import ./waits
+import ./workday
+
+data Turn { date: Date, player: Text }
+Turn is Json { is_saved = true }
+
+data Turns {}
+
+Turns is jobs.Queue {
+  name = "turns"
+  Value = Turn
+}
+
+// A night isn't finished until every turn has been played, so none is ever given up.
+const turn_options = jobs.Options { give_up: :not_ever, max_concurrent: 2 }
+
+pub fn add_work(edit router: http.Router<Text>) {
+  router.background(() => jobs.every(database, "draw the workday", 24h, draw))
+  router.background(() => Turns {}.run(database, :exact, play, save, turn_options))
+}
+
+// Draws the workday of the date that has just ended. The seed doesn't exist until now, so nobody
+// can have fitted their rules to it.
+fn draw(edit state: State, edit tx: Tx) {
+  date = time.date(tx.now - 24h)
+  if state.is_closed(date) { return }  // The clock has been set back.
+
+  seed = Random.bytes(8).load_le64(0)
+  drawn = workday.draw(seed)
+  house = waits.of(day.play(rulebook.house, drawn))
+  state.nights.insert(date, Night { seed, repair: report.repair_notice(drawn), house })
+
+  for member in tx.members.list().items {
+    if state.rulebooks.all().under(member.id).through((member.id, date)).count() == 0 { continue }
+    state.entries.insert((date, member.id), Entry { name: member.name })
+    Turns {}.add(edit tx, member.id, Turn { date, player: member.id })
+  }
+}
+
+// Returns none if the player has left.
+fn play(job: jobs.Job<Turn>) -> Report? {
+  (date, player) = (job.value.date, job.value.player)
+  night = database.state().nights.get(date) else panic("a night is never removed")
+  rules = try access.rulebook_for(database.state(), player, date)
+  cores.compute(() => report.make(rules, workday.draw(night.seed)))
+    else fail error.unavailable("the turn was interrupted")
+}
+
+fn save(edit state: State, edit _tx: Tx, turn: Turn, played: Report?) {
+  report = played else return
+  is_still_here =
+    state.entries.update((turn.date, turn.player), entry => { entry.waits = report.waits })
+  if is_still_here {
+    state.reports.insert((turn.player, turn.date), Private(turn.player, report))
+  }
+}
