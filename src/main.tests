@@ -1,12 +1,13 @@
 // These tests run the real server on a simulated network, disk and clock. Each scene starts on
 // Monday 2027-03-01, just after 09:00 UTC.
+import sim
 import tasks
 import time
 import server/access_test { Customer }
 import server/request_search
 import server/scenarios {
   Reply, TestClient, anonymous, as_user, becomes_true, checkpoint, day, kill, move_clock, start,
-  wait,
+  stored_rows, wait,
 }
 import server/two_worlds
 
@@ -118,6 +119,56 @@ test "everyone plays the same workday" with scenarios {
   })
 }
 
+const no_rules = `{"periods":[{"from":"07:00","rules":[]}]}`
+
+test "a night's results rank everyone, and equal rules tie" with scenarios {
+  with_server(() => {
+    house_rules = anonymous().get("/building").json_at("house_rules")
+    _ = [enter("ann", no_rules), enter("cy", house_rules), enter("bo", house_rules)]
+    expect anonymous().get("/nights/2027-03-01").status() == 404
+    pass_night()
+
+    night = anonymous().get("/nights/2027-03-01")
+    expect places(night, "results") == ["1 bo", "1 cy", "3 ann"]
+    expect night.json_at("results.0.waits") == night.json_at("night.house")
+    expect night.int_at("results.2.waits.waiting") == night.int_at("night.house.passengers")
+  })
+}
+
+fn places(reply: Reply, list: Str) -> List<Text> {
+  List.filled_by(reply.int_at("{list}.size"), index => {
+    "{reply.int_at("{list}.{index}.rank")} {reply.text_at("{list}.{index}.name")}"
+  })
+}
+
+test "nights are listed newest first, in pages" with scenarios {
+  with_server(() => {
+    wait(10s)
+    for _ in 0..3 { pass_night() }
+    first = anonymous().get("/nights?limit=2")
+    expect first.text_at("nights.0.date") == "2027-03-03" and first.int_at("nights.size") == 2
+    rest = anonymous().get("/nights?limit=2&from={first.text_at("next")}")
+    expect rest.text_at("nights.0.date") == "2027-03-01" and rest.json_at("next") == "null"
+  })
+}
+
+test "a player who leaves as a night is played is erased, and the night still finishes"
+    with scenarios {
+  set_time_limit(5m)
+  with_server(() => {
+    (ann, _) = (enter("ann", nearest), enter("bo", nearest))
+    simulate(only: [], () => {
+      skip_to_midnight()
+      wait(Duration.from_ms(Sim.below(2000)))
+      expect leave(ann).status() == 204
+      wait(10s)
+    })
+
+    expect places(anonymous().get("/nights/2027-03-01"), "results") == ["1 bo"]
+    for table in ["rulebooks", "entries", "reports"] { expect stored_rows(table).size == 1 }
+  })
+}
+
 test "whatever fails at midnight, each player is played with the rules that they had in time"
     with scenarios {
   set_time_limit(5m)
@@ -173,9 +224,15 @@ fn set_up_customer(name: Str) -> Customer {
   Customer { people: [owner], leavers: [(spare, spare.new_request("POST", "/logout", ""))] }
 }
 
+const public_routes: List<access_test.Exception> = [
+  :shared("GET /building"),
+  :shared("GET /nights"),
+  :shared("GET /nights/:date"),
+]
+
 test "each route keeps players apart" with scenarios {
   set_time_limit(5m)
-  access_test.run(with_server, set_up_customer)
+  access_test.run(with_server, set_up_customer, public_routes)
 }
 
 test "no sequence of requests breaks a rule" (seed: request_search.Seed) with scenarios {

@@ -2,15 +2,74 @@
 import error
 import json { Json }
 import time { Date }
-import server/http { Request, SignedIn }
+import server/http { Anyone, Request, SignedIn }
 import server/verbs { Verbs }
 import ./access
-import ./report { Report }
+import ./report { RepairNotice, Report }
 import ./rulebook { Rulebook }
-import ./state { database }
+import ./score
+import ./state { database, Night, State }
+import ./waits { Waits }
 
 pub fn add_routes(edit router: http.Router<Text>) {
+  router.read("GET /nights", list_nights)
+  router.read("GET /nights/:date", show_night)
   router.read("GET /nights/:date/report", show_report)
+}
+
+data NightSummary is Json {
+  date: Date,
+  is_finished: Bool,
+  players: Int,
+  repair: RepairNotice,
+  house: Waits,
+}
+
+fn summarize(state: State, date: Date, night: Night) -> NightSummary {
+  NightSummary {
+    date,
+    is_finished: state.is_finished(date),
+    players: state.entries.count_under(date),
+    repair: night.repair,
+    house: night.house,
+  }
+}
+
+type PageSize = Int where 1 <= it <= 200
+data Wanted is http.Query { from: Text = "", limit: PageSize = 30 }
+
+data NightList { nights: List<NightSummary>, next: Text? }
+NightList is Json { writes_null = true }
+
+fn list_nights(_: Anyone, request: Request, wanted: Wanted) -> NightList {
+  database.read(request, state => {
+    newest_first = state.nights.all().reversed()
+    page =
+      newest_first.page(wanted.from, wanted.limit, (date, night) => summarize(state, date, night))
+    NightList { nights: page.items, next: page.next }
+  })
+}
+
+data Placing { rank: Int, name: Text, waits: Waits }
+data NightResults is Json { night: NightSummary, results: List<Placing> }
+
+// There are no results until the night has finished, since a rank could still change.
+fn show_night(_: Anyone, request: Request, date: Date) -> NightResults {
+  database.read(request, state => {
+    night = summarize(state, date, error.found(state.nights.get(date)))
+    NightResults { night, results: if night.is_finished { placings(state, date) } else { [] } }
+  })
+}
+
+fn placings(state: State, date: Date) -> List<Placing> {
+  entries = state.entries.all().under(date).values()
+  penalties = entries.map(entry => entry.played_waits().penalty)
+  placed = entries.map(entry => {
+    waits = entry.played_waits()
+    Placing { rank: score.rank(waits.penalty, penalties), name: entry.name, waits }
+  })
+
+  placed.sorted_by(placing => (placing.rank, placing.name[..]))
 }
 
 data NightReport is Json { date: Date, report: Report, rulebook: Rulebook }

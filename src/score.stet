@@ -39,3 +39,14 @@ expect in_seconds(3 * 20 * 20, 3) == 20.0
 expect in_seconds(60 * 60, 3) == 34.6
 expect in_seconds(3, 2) == 1.2
 expect in_seconds(5, 3) == 1.3
+
+// Returns a penalty's place among all of them, from 1. Equal penalties share a place.
+pub fn rank(mine: Int, all: [Int]) -> Int { 1 + all.count(other => other < mine) }
+
+pub proof fn lower_penalty_ranks_higher(lower: Int, higher: Int, all: [Int]) {
+  require lower < higher and all.has(lower)
+
+  claim rank(lower, all) < rank(higher, all)
+}
+
+expect [7, 5, 9, 7].map(mine => rank(mine, [7, 5, 9, 7])) == [2, 1, 4, 2]

@@ -13,6 +13,8 @@ pub data Night { seed: u64, repair: RepairNotice, house: Waits }
 // A player's part in a night, which anyone may see. `waits` is none until it's been played.
 pub data Entry { name: Text, waits: Waits? = none }
 
+pub fn Entry.played_waits(self) -> Waits { @waits else panic("its night has finished") }
+
 pub data EntryIndexes { player: store.Index<Text>, unplayed: store.Index<Date> }
 
 pub EntryIndexes is store.Indexes<(Date, Text), Entry> {
@@ -39,6 +41,10 @@ pub fn State.last_night(self) -> Date? { @nights.all().reversed().limit(1).keys(
 
 // A workday is closed to new rules once it, or a later one, has been drawn.
 pub fn State.is_closed(self, date: Date) -> Bool { @last_night() is some(last) and date <= last }
+
+pub fn State.is_finished(self, date: Date) -> Bool {
+  @entries.count_by(it => it.unplayed, date) == 0
+}
 
 // The library calls this as the member who has left.
 pub fn State.remove_member(edit self, edit tx: Tx, _member_id: Str) {
