@@ -152,6 +152,24 @@ test "nights are listed newest first, in pages" with scenarios {
   })
 }
 
+test "a night that ignored everyone stays in the standings for seven nights" with scenarios {
+  with_server(() => {
+    house_rules = anonymous().get("/building").json_at("house_rules")
+    expect anonymous().get("/standings").body == `{"nights":[],"house_score":null,"standings":[]}`
+    (ann, _) = (enter("ann", no_rules), enter("bo", nearest))
+    pass_night()
+    expect ann.put("/rulebook", house_rules).status() == 200
+    for _ in 0..6 { pass_night() }
+    expect places(anonymous().get("/standings"), "standings") == ["1 bo", "2 ann"]
+
+    pass_night()
+    league = anonymous().get("/standings")
+    expect places(league, "standings") == ["1 ann", "2 bo"]
+    expect league.int_at("nights.size") == 7 and league.text_at("nights.6") == "2027-03-02"
+    expect league.json_at("standings.0.score") == league.json_at("house_score")
+  })
+}
+
 test "a player who leaves as a night is played is erased, and the night still finishes"
     with scenarios {
   set_time_limit(5m)
@@ -228,6 +246,7 @@ const public_routes: List<access_test.Exception> = [
   :shared("GET /building"),
   :shared("GET /nights"),
   :shared("GET /nights/:date"),
+  :shared("GET /standings"),
 ]
 
 test "each route keeps players apart" with scenarios {

@@ -7,7 +7,8 @@ import server/verbs { Verbs }
 import ./access
 import ./report { RepairNotice, Report }
 import ./rulebook { Rulebook }
-import ./score
+import ./score { Seconds }
+import ./standings { Penalties, Player, Standing }
 import ./state { database, Night, State }
 import ./waits { Waits }
 
@@ -15,6 +16,7 @@ pub fn add_routes(edit router: http.Router<Text>) {
   router.read("GET /nights", list_nights)
   router.read("GET /nights/:date", show_night)
   router.read("GET /nights/:date/report", show_report)
+  router.read("GET /standings", show_standings)
 }
 
 data NightSummary is Json {
@@ -53,12 +55,14 @@ fn list_nights(_: Anyone, request: Request, wanted: Wanted) -> NightList {
 data Placing { rank: Int, name: Text, waits: Waits }
 data NightResults is Json { night: NightSummary, results: List<Placing> }
 
-// There are no results until the night has finished, since a rank could still change.
 fn show_night(_: Anyone, request: Request, date: Date) -> NightResults {
-  database.read(request, state => {
-    night = summarize(state, date, error.found(state.nights.get(date)))
-    NightResults { night, results: if night.is_finished { placings(state, date) } else { [] } }
-  })
+  database.read(request, state => night_results(state, date))
+}
+
+// There are no results until the night has finished, since a rank could still change.
+fn night_results(state: State, date: Date) -> NightResults {
+  night = summarize(state, date, error.found(state.nights.get(date)))
+  NightResults { night, results: if night.is_finished { placings(state, date) } else { [] } }
 }
 
 fn placings(state: State, date: Date) -> List<Placing> {
@@ -84,4 +88,35 @@ fn show_report(caller: SignedIn<Text>, request: Request, date: Date) -> NightRep
       access.own_report(state, caller, date) else panic("a report is saved with its result")
     NightReport { date, report, rulebook }
   })
+}
+
+data LeagueTable { nights: List<Date>, house_score: Seconds?, standings: List<Standing> }
+LeagueTable is Json { writes_null = true }
+
+fn show_standings(_: Anyone, request: Request) -> LeagueTable {
+  database.read(request, state => league_table(state))
+}
+
+fn league_table(state: State) -> LeagueTable {
+  var dates = List<Date>(), nights = List<Penalties>()
+  for row in state.nights.all().reversed() {
+    if dates.size == standings.nights_counted { break }
+    if not state.is_finished(row.key()) { continue }
+    dates.push(row.key())
+    nights.push(penalties_on(state, row.key(), row.value()))
+  }
+
+  LeagueTable {
+    nights: dates,
+    house_score: standings.house_score(nights),
+    standings: standings.of(nights),
+  }
+}
+
+fn penalties_on(state: State, date: Date, night: Night) -> Penalties {
+  players = Map.of(state.entries.all().under(date).to_list(), (((_, id), entry)) => {
+    (Player { id, name: entry.name }, entry.played_waits().penalty)
+  })
+
+  Penalties { passengers: night.house.passengers, house: night.house.penalty, players }
 }
