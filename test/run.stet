@@ -1,5 +1,6 @@
-// Checks the built server with real sockets and files. It runs in an empty folder, with the
-// program's path in PROGRAM, a free port in PORT and its address in URL.
+// Checks the built server with real sockets and files, on the largest and slowest rulebook. It runs
+// in an empty folder, with the program's path in PROGRAM, a free port in PORT and its address in
+// URL.
 import exec
 import json { Json }
 import settings
@@ -9,7 +10,25 @@ import web
 data Login is Json { name: Text, password: Text }
 data Joined is Json { token: Text }
 
-const rulebook = `{"periods":[{"from":"07:00","rules":[{"pick":"nearest"}]}]}`
+// Every call fits this rule and no car ever does, so each is offered to every rule every second.
+const futile_rule = """
+  \{
+    "calls": \{"floors": \{"low": 0, "high": 15}, "lit_for_at_least": 0},
+    "cars": \{"in_zone": true, "status": ["approaching", "elsewhere"], "load_at_most": 12},
+    "pick": "fewest_stops"
+  }
+  """
+
+fn largest_rulebook() -> Text {
+  cars = List.filled(4, `{"zone": {"low": 0, "high": 15}, "parking": 15}`).join(",")
+  rules = List.filled(16, futile_rule).join(",")
+  periods = List.filled_by(24, index => {
+    from = "{(7 + index / 2).zero_pad(2)}:{(index % 2 * 30).zero_pad(2)}"
+    "\{\"from\": \"{from}\", \"cars\": [{cars}], \"rules\": [{rules}]}"
+  })
+
+  "\{\"title\": \"{"x".repeat(200)}\", \"periods\": [{periods.join(",")}]}"
+}
 
 // Starts the server, and waits until it says that it's ready.
 fn start() -> exec.Child {
@@ -26,9 +45,14 @@ fn main() {
   login = Login { name: "ann", password: "a long password" }
   token = api.post_json<Joined>("/join", json.encode(login)).token
   api.auth = web.bearer_from_secret(copy token, url)
-  saved = api.request("/rulebook", web.Request { method: "PUT", body: :json(rulebook) })
+  rulebook = largest_rulebook()
+
+  report = api.post("/practice", :json(rulebook)).json()
+  waits = report.at("waits")
+  if waits.at("waiting").int() != waits.at("passengers").int() { panic("a passenger is missing") }
 
   // The rulebook is really on the disk.
+  saved = api.request("/rulebook", web.Request { method: "PUT", body: :json(rulebook) })
   _ = exec.stop(server, :kill, 0s)
   server = start()
   if api.get("/rulebook").body != saved.body { panic("the rulebook is lost") }
