@@ -48,6 +48,7 @@ type Teller {
   passenger: Passenger,
   name: Text,
   answer: Answer = :button_dark,
+  stops_on_the_way: Size = 0,  // Those that the car has made since it was sent.
   has_just_come: [Bool; tower.car_count] = [false; tower.car_count],
   lines: List<Line> = [],
 }
@@ -99,8 +100,21 @@ fn Teller.watch_a_second(edit self, edit replay: Day, rulebook: Rulebook) {
 }
 
 fn Teller.tell_answer(edit self, now: Second, answer: Answer, cars: [Car], period: WallTime) {
-  if @answer is :sent(earlier) and answer is not :button_dark and cars[earlier.car].is_full() {
-    @say(now, "Car {wording.car(earlier.car)} filled up on the way, and gave the call back.")
+  if @answer is :sent(earlier) {
+    letter = wording.car(earlier.car)
+    if answer is :sent(later) and later.car == earlier.car {
+      return @say(
+        now,
+        "Rule {later.rule + 1} of the {period} period took over, and kept car {letter}.",
+      )
+    }
+
+    stops = replace(edit @stops_on_the_way, 0)
+    if answer is not :button_dark and cars[earlier.car].is_full() {
+      @say(now, "Car {letter} filled up on the way, and gave the call back.")
+    } else if stops > 0 {
+      @say(now, "By now car {letter} had made {stops.with_noun("other stop", "other stops")}.")
+    }
   }
 
   match answer {
@@ -125,6 +139,14 @@ fn Teller.tell_car(edit self, now: Second, index: CarIndex, before: Car, after: 
     }
 
     @say(now, "Car {letter} came and filled up, leaving {@name} {place}.")
+  }
+
+  is_stopping = before.doors is :closed and after.doors is not :closed
+  if @answer is :sent(sent)
+      and sent.car == index
+      and is_stopping
+      and after.landing_served() != landing {
+    @stops_on_the_way += 1
   }
 
   is_going_their_way = after.height != before.height and after.heading == landing.direction

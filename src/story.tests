@@ -44,6 +44,17 @@ test "someone whose car fills up on the way, and goes past" {
   ]
 }
 
+test "someone whose car has other stops to make first" {
+  passengers = group(1, nine, 0, 2) + [Passenger { person: 1, arrives: nine + 5, from: 6, to: 0 }]
+  rules = `{"calls":{"lit_for_at_least":10},"pick":"nearest"},{"pick":"nearest"}`
+  expect last_story(rules, passengers)[1..5] == [
+    "09:00:05 Rule 2 of the 07:00:00 period sent car A, from the lobby with 1 aboard.",
+    "09:00:15 Rule 1 of the 07:00:00 period took over, and kept car A.",
+    "09:00:29 By now car A had made 1 other stop.",
+    "09:00:31 Bruno stepped into car A, after waiting 26 s.",
+  ]
+}
+
 test "someone who's ignored all day" {
   repair = Repair { car: 2, from: 10 * clock.hour, until: 11 * clock.hour }
   expect last_story("", group(1, nine, 5, 0), repair) == [
