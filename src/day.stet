@@ -17,6 +17,7 @@ pub fn Day.new(take workday: Workday) -> Day {
 // Plays one second.
 pub fn Day.step(edit self, rulebook: Rulebook) {
   claim @building.workday == old @building.workday
+  claim before Dispatcher.decide(_, _, shown) { shown == sensors.read(old @building) }
 
   commands = @dispatcher.decide(rulebook, sensors.read(@building))
   @building.tick(commands)
