@@ -19,3 +19,27 @@ The spec is a short brief, so these were decided without asking.
 6. We all play the same workday, once, with the rules that we had submitted before it was drawn.
    A result never changes afterward.
 7. Nobody else can read or change my rules or my reports.
+
+## Other rules
+- A workday is drawn at the midnight that ends its date, from a seed that nobody is shown. Rules that
+  are submitted during that date play it.
+- After an outage, only the latest workday is played, and the others are skipped for everyone. If
+  the clock is set back, no night is played until it passes the last one again.
+- A night has no results, and isn't in the standings, until every player's turn has been played. A
+  report that isn't ready gets 409.
+- Equal penalties share a rank. Between two equally good cars, a rule sends the nearer, and then the
+  first by letter. Of two equally unlucky passengers, the story is of the one who came first.
+- A passenger waits from reaching the hall until stepping into a car. Someone who's left behind
+  presses the button again, which restarts `lit_for_at_least`, but not their wait.
+- People take any car that opens going their way, in the order they came, one each second. Nobody
+  takes the stairs, and a delay doesn't move anyone's later trips. Nobody turns up after 19:00.
+- A car that lets out its last rider, and has no other calls, takes whoever is calling from that
+  floor, whatever its zone.
+- A car that's heading for the lobby or the top floor counts as approaching a call there.
+- A repair starts between 09:00 and 16:00, unannounced, and lasts one to two hours. The car delivers
+  its riders, and then stands where it is.
+- A story of more than 21 lines keeps its first 14 and its last 6.
+- Names and waiting times are public. Leaving erases a player's rules, reports and past results, so
+  someone who joins again starts as a newcomer.
+- The league takes 1,000 members, and the next to join gets 507. Each may play 30 practice days a
+  minute. A rulebook may take 256 KiB, and its title 200 bytes.
