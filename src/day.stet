@@ -46,7 +46,5 @@ proof fn same_size(trips: [Trip], passengers: [Passenger]) {
   claim trips.size == passengers.size
 
   spec travelers = trips.map(trip => trip.passenger)
-  prove every who: Passenger { travelers.count_of(who) == passengers.count_of(who) }
   prove is_permutation(travelers, passengers)
-  permutation_size(travelers, passengers)
 }

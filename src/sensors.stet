@@ -24,13 +24,7 @@ fn read_car(car: Car, is_in_service: Bool) -> CarReading {
   claim result.load == car.riders.size and result.is_in_service == is_in_service
 
   var buttons = [false; tower.floor_count]
-  for done, rider in car.riders {
-    invariant every floor: Floor {
-      buttons[floor] == car.riders[..done].any(earlier => earlier.passenger.to == floor)
-    }
-
-    buttons[rider.passenger.to] = true
-  }
+  for rider in car.riders { buttons[rider.passenger.to] = true }
 
   CarReading {
     height: car.height,
@@ -54,20 +48,6 @@ pub proof fn nothing_else_shows(a: Building, b: Building) {
   }
 
   claim read(a) == read(b)
-
-  prove every index: CarIndex { read(a).cars[index] == read(b).cars[index] } by {
-    same_reading(a.cars[index], b.cars[index], a.is_in_service(index))
-  }
-}
-
-proof fn same_reading(a: Car, b: Car, is_in_service: Bool) {
-  require look_alike(a, b)
-
-  claim read_car(a, is_in_service) == read_car(b, is_in_service)
-
-  prove every floor: Floor {
-    read_car(a, is_in_service).buttons[floor] == read_car(b, is_in_service).buttons[floor]
-  }
 }
 
 spec fn look_alike(a: Car, b: Car) -> Bool {
