@@ -22,7 +22,7 @@ The spec is a short brief, so these were decided without asking.
 
 ## Other rules
 - A workday is drawn at the midnight that ends its date, from a seed that nobody is shown. Rules that
-  are submitted during that date play it.
+  are submitted during that date, by the server's clock, play it unless it's already been drawn.
 - After an outage, only the latest workday is played, and the others are skipped for everyone. If
   the clock is set back, no night is played until it passes the last one again.
 - A night has no results, and isn't in the standings, until every player's turn has been played. A

@@ -187,21 +187,59 @@ test "a player who leaves as a night is played is erased, and the night still fi
   })
 }
 
+// Two players change their rules just after midnight, as the workday is drawn.
+fn submit_at_midnight(players: [TestClient]) -> List<Reply> {
+  skip_to_midnight()
+  replies = tasks.map_index(2, index => players[index].put("/rulebook", emptiest))
+  wait(3s)
+  replies
+}
+
+// Returns the `pick` that each player's Monday was played with.
+fn picks_played(players: [TestClient]) -> List<Text> {
+  path = "/nights/2027-03-01/report"
+  expect becomes_true(5m, () => players.all(player => player.get(path).status() == 200))
+  reports = players.map(player => player.get(path))
+  picks = reports.map(report => report.text_at("rulebook.periods.0.rules.0.pick"))
+  expect (reports[0].body == reports[1].body) == (picks[0] == picks[1])
+  expect reports[0].json_at("report.repair") == reports[1].json_at("report.repair")
+  picks
+}
+
+test "rules that come just after midnight wait for the next night" with scenarios {
+  with_server(() => {
+    players = [enter("ann", nearest), enter("bo", nearest)]
+    expect submit_at_midnight(players).all(reply => reply.text_at("plays_from") == "2027-03-02")
+    expect picks_played(players) == ["nearest", "nearest"]
+  })
+}
+
 test "whatever fails at midnight, each player is played with the rules that they had in time"
     with scenarios {
   set_time_limit(5m)
   with_server(() => {
     players = [enter("ann", nearest), enter("bo", nearest)]
-    simulate(() => {
-      skip_to_midnight()
-      _ = tasks.map_index(2, index => players[index].put("/rulebook", emptiest))
-      wait(3s)
-    })
+    replies = simulate(() => submit_at_midnight(players))
 
-    path = "/nights/2027-03-01/report"
-    expect becomes_true(5m, () => players.all(player => player.get(path).status() == 200))
-    expect players[0].get(path).body == players[1].get(path).body
-    expect players[0].get(path).text_at("rulebook.periods.0.rules.0.pick") == "nearest"
+    for index, pick in picks_played(players) {
+      saved = players[index].get("/rulebook")
+      if replies[index].end is :status(200) { expect saved.body == replies[index].body }
+
+      // If the clock jumps back to Monday before the draw, the new rules are in time after all.
+      is_in_time = saved.text_at("plays_from") == "2027-03-01" and saved.contains("emptiest")
+      expect pick == if is_in_time { "emptiest" } else { "nearest" }
+    }
+  })
+}
+
+test "rules are in time if the clock goes back before their workday is drawn" with scenarios {
+  with_server(() => {
+    players = [enter("ann", nearest), enter("bo", nearest)]
+    replies = simulate(replay: "jump_back(date, 3)", () => submit_at_midnight(players))
+    dates = replies.map(reply => reply.text_at("plays_from"))
+    expect dates.has("2027-03-01")
+    expect picks_played(players).map(pick => pick == "emptiest")
+      == dates.map(date => date == "2027-03-01")
   })
 }
 
