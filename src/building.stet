@@ -25,6 +25,10 @@ pub type Building {
     queuing(@queues, who) + riding(@cars, who) + counted(@delivered, who)
       == @workday.passengers[..@arrived].count(passenger => passenger == who)
   }
+  // A car's own interlocks wouldn't stop it from being run twice in a second, or swapped.
+  claim every method {
+    every index: CarIndex { car.is_safe_change((old @cars)[index], @cars[index]) }
+  }
 
 spec fn queuing(queues: [List<Passenger>], who: Passenger) -> Int {
   queues.sum(queue => queue.count(passenger => passenger == who))

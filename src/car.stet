@@ -25,9 +25,15 @@ pub type Car {
 }
   claim @riders.size <= tower.capacity
   claim @doors is :closed or @height % seconds_per_floor == 0
-  claim every method {
-    @height == old @height or (old @doors is :closed and @doors is :closed)
-  }
+  claim every method { is_safe_change(old self, self) }
+
+// A car moves only with its doors closed, and one second's travel at a time. People get in and out
+// only while its doors are open.
+pub spec fn is_safe_change(before: Car, after: Car) -> Bool {
+  (after.height == before.height or (before.doors is :closed and after.doors is :closed))
+    and -1 <= after.height - before.height <= 1
+    and (after.riders == before.riders or (before.doors is :open and after.doors is :open))
+}
 
 // Returns an empty car in the lobby.
 pub fn Car.new() -> Car { Car {} }
@@ -51,7 +57,6 @@ pub fn Car.landing_served(self) -> Landing? {
 // closed, and open doors start to close.
 pub fn Car.run(edit self, command: Command) {
   claim @riders == old @riders
-  claim (@height - old @height).abs() <= 1
 
   match @doors {
     :opening(left) => @doors = if left > 1 { :opening(left - 1) } else { :open }
