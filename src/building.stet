@@ -68,6 +68,7 @@ pub fn Building.tick(edit self, commands: [Command; tower.car_count]) {
   require @now < clock.closing
 
   claim @workday == old @workday and @now == old @now + 1
+  claim every index: CarIndex { car.obeys((old @cars)[index], commands[index], @cars[index]) }
 
   for car in 0..tower.car_count {
     // Open doors stay open for as long as someone goes through them each second.

@@ -57,6 +57,7 @@ pub fn Car.landing_served(self) -> Landing? {
 // closed, and open doors start to close.
 pub fn Car.run(edit self, command: Command) {
   claim @riders == old @riders
+  claim obeys(old self, command, self)
 
   match @doors {
     :opening(left) => @doors = if left > 1 { :opening(left - 1) } else { :open }
@@ -76,6 +77,20 @@ pub fn Car.run(edit self, command: Command) {
         @doors = :opening(seconds_to_open - 1)
       }
     }
+  }
+}
+
+// A car that's at a floor, with its doors closed, does as it's told.
+pub spec fn obeys(before: Car, command: Command, after: Car) -> Bool {
+  if before.doors is :closed and before.height % seconds_per_floor == 0 {
+    match command {
+      :stay => after.height == before.height and after.doors is :closed
+      :go(:up) => after.height == before.height + 1 and after.heading == :up
+      :go(:down) => after.height == before.height - 1 and after.heading == :down
+      :open(lantern) => after.doors is :opening(_) and after.heading == lantern
+    }
+  } else {
+    true
   }
 }
 

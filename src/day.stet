@@ -17,7 +17,20 @@ pub fn Day.new(take workday: Workday) -> Day {
 // Plays one second.
 pub fn Day.step(edit self, rulebook: Rulebook) {
   claim @building.workday == old @building.workday
-  claim before Dispatcher.decide(_, _, shown) { shown == sensors.read(old @building) }
+
+  // The dispatcher is asked once, with these rules and what the sensors show, and then the building
+  // is given its answer.
+  claim Dispatcher.decide.calls.size == 1 and Building.tick.calls.size == 1
+  claim before Dispatcher.decide(asked, rules, shown) {
+    asked == old @dispatcher and rules == rulebook and shown == sensors.read(old @building)
+  }
+
+  claim before Building.tick(ticked, commands) {
+    ticked == old @building and last Dispatcher.decide returned decided and commands == decided
+  }
+
+  claim last Dispatcher.decide(asked, _, _) returned _ and @dispatcher == asked
+  claim last Building.tick(ticked, _) returned _ and @building == ticked
 
   commands = @dispatcher.decide(rulebook, sensors.read(@building))
   @building.tick(commands)
@@ -25,6 +38,8 @@ pub fn Day.step(edit self, rulebook: Rulebook) {
 
 // Returns what became of each passenger.
 pub fn play(rulebook: Rulebook, workday: Workday) -> List<Trip> {
+  claim before Day.step(day, rules) { rules == rulebook and day.building.workday == workday }
+  claim never uses Building.tick except [Day.step]
   claim result.size == workday.passengers.size
   claim every who: Passenger {
     result.count(trip => trip.passenger == who)
