@@ -1,5 +1,6 @@
 // The tower during one workday: who is where, and which buttons are lit. It decides nothing about
 // where the cars go.
+import ./buttons
 import ./car { Car, Command }
 import ./clock { Second }
 import ./panel { Call }
@@ -25,6 +26,15 @@ pub type Building {
     queuing(@queues, who) + riding(@cars, who) + counted(@delivered, who)
       == @workday.passengers[..@arrived].count(passenger => passenger == who)
   }
+  // People turn up when they're due, and queue at their own landing.
+  claim @now == clock.opening
+    or every i in @arrived..@workday.passengers.size { @workday.passengers[i].arrives > @now }
+  claim every index, queue in @queues {
+    every passenger in queue {
+      passenger.landing().index() == index and passenger.arrives <= @now
+    }
+  }
+  claim buttons.is_in_order(@calls) and every call in @calls { call.lit_since <= @now }
   // A car's own interlocks wouldn't stop it from being run twice in a second, or swapped.
   claim every method {
     every index: CarIndex { car.is_safe_change((old @cars)[index], @cars[index]) }
@@ -69,6 +79,8 @@ pub fn Building.tick(edit self, commands: [Command; tower.car_count]) {
 
   claim @workday == old @workday and @now == old @now + 1
   claim every index: CarIndex { car.obeys((old @cars)[index], commands[index], @cars[index]) }
+  claim every landing: Landing { buttons.is_lit(@calls, landing) == @needs_a_car(landing) }
+  claim buttons.has_true_times(old @calls, @calls, @now)
 
   for car in 0..tower.car_count {
     // Open doors stay open for as long as someone goes through them each second.
@@ -76,7 +88,7 @@ pub fn Building.tick(edit self, commands: [Command; tower.car_count]) {
   }
 
   @advance_clock()
-  @update_calls()
+  buttons.update(edit @calls, @pressed_buttons(), @now)
 }
 
 fn Building.run_car(edit self, car: CarIndex, command: Command) { @cars[car].run(command) }
@@ -111,19 +123,37 @@ fn Building.advance_clock(edit self) {
 }
 
 // A button goes dark when a car opens for it. Anyone who's left behind presses it again.
-fn Building.update_calls(edit self) {
-  var served = [false; tower.landing_count], lit = [false; tower.landing_count]
+fn Building.pressed_buttons(self) -> [Bool; tower.landing_count] {
+  claim every landing: Landing { result[landing.index()] == @needs_a_car(landing) }
+
+  var pressed = [false; tower.landing_count]
+  for index, queue in @queues { pressed[index] = not queue.is_empty() }
   for car in 0..tower.car_count {
-    if @landing_served_by(car) is some(landing) { served[landing.index()] = true }
+    invariant every landing: Landing {
+      pressed[landing.index()]
+        == (not @queues[landing.index()].is_empty()
+          and not any other in 0..car { @is_open_for(other, landing) })
+    }
+
+    if @landing_served_by(car) is some(landing) { pressed[landing.index()] = false }
   }
 
-  @calls.retain(call => not served[call.landing.index()])
-  for call in @calls { lit[call.landing.index()] = true }
-  for index, queue in @queues {
-    if not (queue.is_empty() or served[index] or lit[index]) {
-      @calls.push(Call { landing: tower.landings[index], lit_since: @now })
-    }
-  }
+  pressed
+}
+
+// Someone is waiting there, and has no car to get into.
+pub spec fn Building.needs_a_car(self, landing: Landing) -> Bool {
+  not @queues[landing.index()].is_empty()
+    and not any index in 0..tower.car_count { @is_open_for(index, landing) }
+}
+
+spec fn Building.is_open_for(self, index: CarIndex, landing: Landing) -> Bool {
+  one = @cars[index]
+  @is_in_service(index)
+    and one.doors is :opening(_) | :open
+    and one.height == landing.floor * car.seconds_per_floor
+    and one.heading == landing.direction
+    and one.riders.size < tower.capacity
 }
 
 // Returns what has become of each of the day's passengers, once the building has closed.

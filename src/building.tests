@@ -25,6 +25,21 @@ test "one button is lit for a whole queue, and stays lit until a car opens" {
   expect building.calls.is_empty()
 }
 
+test "calls are listed oldest first, and then by floor, whoever is behind them" {
+  early = Passenger { person: 0, arrives: clock.opening + 5, from: 9, to: 0 }
+  late = Passenger { ..early, arrives: clock.opening + 6 }
+  passengers: List<Passenger> = [
+    early,
+    late,
+    Passenger { ..late, from: 7 },
+    Passenger { ..late, from: 2 },
+  ]
+  var building = Building(Workday { passengers, repair: late_repair })
+  building.drive(:stay, 10)
+  expect building.calls.map(call => (call.landing.floor, call.lit_since - clock.opening))
+    == [(9, 5), (2, 6), (7, 6)]
+}
+
 test "those who don't fit press the button again" {
   var building = with_queue(13, 0, 3)
   building.drive(:open(:up), car.seconds_to_open + 12)

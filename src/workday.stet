@@ -4,8 +4,8 @@ import ./clock { Second, hour, minute }
 import ./passenger { Passenger }
 import ./tower { CarIndex, Floor }
 
-// The passengers are in order of arrival.
 pub data Workday { passengers: List<Passenger>, repair: Repair }
+  where every i in 1..passengers.size { passengers[i - 1].arrives <= passengers[i].arrives }
 
 pub data Repair { car: CarIndex, from: Second, until: Second }
 
