@@ -6,7 +6,7 @@ import ./clock { Second }
 import ./panel { Call }
 import ./passenger { Passenger, Rider }
 import ./tower { CarIndex, Landing }
-import ./trip { Trip }
+import ./trip { Place, Sighting, Trip }
 import ./workday { Workday }
 
 pub type Building {
@@ -35,6 +35,13 @@ pub type Building {
     }
   }
   claim buttons.is_in_order(@calls) and every call in @calls { call.lit_since <= @now }
+  // No time is noted before it comes, and the past is never rewritten.
+  claim @has_no_time_after(@now)
+  claim every method {
+    every seen: Sighting {
+      seen.second > old @now or @noted(seen) == (old self).noted(seen)
+    }
+  }
   // A car's own interlocks wouldn't stop it from being run twice in a second, or swapped.
   claim every method {
     every index: CarIndex { car.is_safe_change((old @cars)[index], @cars[index]) }
@@ -51,6 +58,36 @@ spec fn aboard(car: Car, who: Passenger) -> Int {
 }
 
 spec fn counted(trips: [Trip], who: Passenger) -> Int { trips.count(trip => trip.passenger == who) }
+
+spec fn Building.has_no_time_after(self, second: Int) -> Bool {
+  every car in @cars {
+    every rider in car.riders { rider.boarded <= second }
+  } and every trip in @delivered { trip.fate is :delivered(_, alighted) and alighted <= second }
+}
+
+// How many passengers fit a sighting, by the times that have been noted so far.
+pub spec fn Building.noted(self, seen: Sighting) -> Int {
+  yet_to_board = queuing(@queues, seen.who)
+    + @workday.passengers[@arrived..].count(passenger => passenger == seen.who)
+
+  trip.fitting(@delivered, seen)
+    + @cars.sum(car => noted_aboard(car, seen))
+    + if seen.fits(seen.who, :waiting) { yet_to_board } else { 0 }
+}
+
+spec fn noted_aboard(car: Car, seen: Sighting) -> Int {
+  car.riders.count(rider => seen.fits(rider.passenger, :riding(rider.boarded)))
+}
+
+// If a sighting is of this second, this many passengers really are in that place.
+pub spec fn Building.really(self, who: Passenger, place: Place) -> Int {
+  match place {
+    :not_here_yet => @workday.passengers[@arrived..].count(passenger => passenger == who)
+    :hall => queuing(@queues, who)
+    :car => riding(@cars, who)
+    :destination => counted(@delivered, who)
+  }
+}
 
 pub fn Building.new(take workday: Workday) -> Building {
   Building {
@@ -81,17 +118,66 @@ pub fn Building.tick(edit self, commands: [Command; tower.car_count]) {
   claim every index: CarIndex { car.obeys((old @cars)[index], commands[index], @cars[index]) }
   claim every landing: Landing { buttons.is_lit(@calls, landing) == @needs_a_car(landing) }
   claim buttons.has_true_times(old @calls, @calls, @now)
-
-  for car in 0..tower.car_count {
-    // Open doors stay open for as long as someone goes through them each second.
-    if not (@let_one_out(car) or @let_one_in(car)) { @run_car(car, commands[car]) }
+  claim every seen: Sighting {
+    seen.second != @now or @noted(seen) == @really(seen.who, seen.place)
   }
 
+  @run_cars(commands)
   @advance_clock()
-  buttons.update(edit @calls, @pressed_buttons(), @now)
+  @update_calls()
+  proof present_is_noted_truly(self)
 }
 
-fn Building.run_car(edit self, car: CarIndex, command: Command) { @cars[car].run(command) }
+proof fn present_is_noted_truly(building: Building) {
+  require building.now > clock.opening and building.has_no_time_after(building.now - 1)
+
+  claim every seen: Sighting {
+    seen.second != building.now or building.noted(seen) == building.really(seen.who, seen.place)
+  }
+
+  prove every seen: Sighting {
+    if seen.second == building.now {
+      building.noted(seen) == building.really(seen.who, seen.place)
+    }
+  } by {
+    prove every car in building.cars {
+      noted_aboard(car, seen) == if seen.place is :car { aboard(car, seen.who) } else { 0 }
+    }
+
+    prove building.cars.sum(car => noted_aboard(car, seen))
+      == if seen.place is :car { riding(building.cars, seen.who) } else { 0 }
+    prove trip.fitting(building.delivered, seen)
+      == if seen.place is :destination { counted(building.delivered, seen.who) } else { 0 }
+    prove if seen.who.arrives > building.now { queuing(building.queues, seen.who) == 0 }
+    prove if seen.who.arrives <= building.now { building.really(seen.who, :not_here_yet) == 0 }
+  }
+}
+
+fn Building.run_cars(edit self, commands: [Command; tower.car_count]) {
+  claim @workday == old @workday and @now == old @now and @calls == old @calls
+  claim every index: CarIndex { car.obeys((old @cars)[index], commands[index], @cars[index]) }
+
+  for index in 0..tower.car_count {
+    invariant every done in 0..index {
+      car.obeys((old @cars)[done], commands[done], @cars[done])
+        and car.is_safe_change((old @cars)[done], @cars[done])
+    }
+
+    invariant every later in index..tower.car_count { @cars[later] == (old @cars)[later] }
+    invariant every seen: Sighting { seen.second > @now or @noted(seen) == (old self).noted(seen) }
+
+    @run_car(index, commands[index])
+  }
+}
+
+// Open doors stay open for as long as someone goes through them each second.
+fn Building.run_car(edit self, index: CarIndex, command: Command) {
+  claim @workday == old @workday and @now == old @now and @calls == old @calls
+  claim every other: CarIndex { other == index or @cars[other] == (old @cars)[other] }
+  claim car.obeys((old @cars)[index], command, @cars[index])
+
+  if not (@let_one_out(index) or @let_one_in(index)) { @cars[index].run(command) }
+}
 
 fn Building.let_one_out(edit self, car: CarIndex) -> Bool {
   rider = @cars[car].let_out() else return false
@@ -114,12 +200,24 @@ fn Building.landing_served_by(self, car: CarIndex) -> Landing? {
 fn Building.advance_clock(edit self) {
   require @now < clock.closing
 
+  claim @now == old @now + 1
+
   while @workday.passengers.get(@arrived) is some(next) and next.arrives <= @now + 1 {
     @queues[next.landing().index()].push(next)
     @arrived += 1
   }
 
   @now += 1
+}
+
+fn Building.update_calls(edit self) {
+  proved require every call in @calls { call.lit_since < @now }
+
+  claim self == Building { ..old self, calls: @calls }
+  claim every landing: Landing { buttons.is_lit(@calls, landing) == @needs_a_car(landing) }
+  claim buttons.has_true_times(old @calls, @calls, @now)
+
+  buttons.update(edit @calls, @pressed_buttons(), @now)
 }
 
 // A button goes dark when a car opens for it. Anyone who's left behind presses it again.
@@ -164,6 +262,8 @@ pub fn Building.trips(self) -> List<Trip> {
     counted(result, who) == @workday.passengers.count(passenger => passenger == who)
   }
 
+  claim every seen: Sighting { trip.fitting(result, seen) == @noted(seen) }
+
   // Nobody who's still in a hall is passed off as served.
   claim every queue in @queues {
     every passenger in queue { result.has(Trip { passenger, fate: :waiting }) }
@@ -175,6 +275,11 @@ pub fn Building.trips(self) -> List<Trip> {
       counted(trips, who) == counted(@delivered, who) + riding(@cars[..done], who)
     }
 
+    invariant every seen: Sighting {
+      trip.fitting(trips, seen)
+        == trip.fitting(@delivered, seen) + @cars[..done].sum(one => noted_aboard(one, seen))
+    }
+
     trips += still_riding(car)
   }
 
@@ -182,6 +287,13 @@ pub fn Building.trips(self) -> List<Trip> {
     invariant every who: Passenger {
       counted(trips, who)
         == counted(@delivered, who) + riding(@cars, who) + queuing(@queues[..done], who)
+    }
+
+    invariant every seen: Sighting {
+      trip.fitting(trips, seen)
+        == trip.fitting(@delivered, seen)
+          + @cars.sum(one => noted_aboard(one, seen))
+          + if seen.fits(seen.who, :waiting) { queuing(@queues[..done], seen.who) } else { 0 }
     }
 
     trips += still_waiting(queue)
@@ -192,6 +304,7 @@ pub fn Building.trips(self) -> List<Trip> {
 
 fn still_riding(car: Car) -> List<Trip> {
   claim every who: Passenger { counted(result, who) == aboard(car, who) }
+  claim every seen: Sighting { trip.fitting(result, seen) == noted_aboard(car, seen) }
 
   car.riders.map(rider => Trip { passenger: rider.passenger, fate: :riding(rider.boarded) })
 }
@@ -202,6 +315,14 @@ fn still_waiting(queue: [Passenger]) -> List<Trip> {
   }
 
   claim every passenger in queue { result.has(Trip { passenger, fate: :waiting }) }
+  claim every seen: Sighting {
+    trip.fitting(result, seen)
+      == if seen.fits(seen.who, :waiting) {
+        queue.count(passenger => passenger == seen.who)
+      } else {
+        0
+      }
+  }
 
   queue.map(passenger => Trip { passenger, fate: :waiting })
 }

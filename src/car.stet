@@ -28,12 +28,18 @@ pub type Car {
   claim every method { is_safe_change(old self, self) }
 
 // A car moves only with its doors closed, and one second's travel at a time. People get in and out
-// only while its doors are open.
+// only through open doors, at their own floors.
 pub spec fn is_safe_change(before: Car, after: Car) -> Bool {
   (after.height == before.height or (before.doors is :closed and after.doors is :closed))
     and -1 <= after.height - before.height <= 1
     and (after.riders == before.riders or (before.doors is :open and after.doors is :open))
+    and every rider in after.riders {
+      before.riders.has(rider) or is_at(after, rider.passenger.from)
+    }
+    and every rider in before.riders { after.riders.has(rider) or is_at(after, rider.passenger.to) }
 }
+
+spec fn is_at(car: Car, floor: Floor) -> Bool { car.height == floor * seconds_per_floor }
 
 // Returns an empty car in the lobby.
 pub fn Car.new() -> Car { Car {} }

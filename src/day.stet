@@ -5,7 +5,7 @@ import ./dispatch { Dispatcher }
 import ./passenger { Passenger }
 import ./rulebook { Rulebook }
 import ./sensors
-import ./trip { Trip }
+import ./trip { Sighting, Trip }
 import ./workday { Workday }
 
 pub type Day { pub readonly building: Building, pub readonly dispatcher: Dispatcher }
@@ -16,7 +16,7 @@ pub fn Day.new(take workday: Workday) -> Day {
 
 // Plays one second.
 pub fn Day.step(edit self, rulebook: Rulebook) {
-  claim @building.workday == old @building.workday
+  claim @building.workday == old @building.workday and @building.now == old @building.now + 1
 
   // The dispatcher is asked once, with these rules and what the sensors show, and then the building
   // is given its answer.
@@ -46,8 +46,28 @@ pub fn play(rulebook: Rulebook, workday: Workday) -> List<Trip> {
       == workday.passengers.count(passenger => passenger == who)
   }
 
+  // After every second of the day, each passenger really was where their trip's times put them.
+  claim Day.step.calls.size == clock.closing - clock.opening
+  claim every Day.step(then, _) returned _ {
+    every seen: Sighting {
+      seen.second != then.building.now
+        or trip.fitting(result, seen) == then.building.really(seen.who, seen.place)
+    }
+  }
+
   var day = Day(workday)
-  while day.building.now < clock.closing { day.step(rulebook) }
+  while day.building.now < clock.closing {
+    invariant Day.step.calls.size == day.building.now - clock.opening
+    invariant every Day.step(then, _) returned _ {
+      then.building.now <= day.building.now and every seen: Sighting {
+        seen.second != then.building.now
+          or day.building.noted(seen) == then.building.really(seen.who, seen.place)
+      }
+    }
+
+    day.step(rulebook)
+  }
+
   trips = day.building.trips()
   proof same_size(trips, workday.passengers)
   trips
