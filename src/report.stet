@@ -31,6 +31,14 @@ pub fn make(rulebook: Rulebook, workday: Workday) -> Report {
   claim result.waits.delivered + result.waits.riding + result.waits.waiting
     == workday.passengers.size
 
+  // The figures come from playing these rules on this workday, and leave out none of its trips.
+  spec played = day.play(rulebook, workday)
+  claim result.waits == waits.of(played)
+  claim result.waits.penalty == played.sum(trip => trip.wait() * trip.wait())
+  claim every trip in played { trip.wait() <= result.unluckiest.wait }
+  claim result.unluckiest.wait == result.waits.longest_wait
+  claim shows_every_floor(result.by_floor, played)
+
   trips = day.play(rulebook, workday)
   Report {
     repair: repair_notice(workday),
@@ -69,9 +77,28 @@ fn by_hour(trips: [Trip]) -> List<HourWaits> {
   hours
 }
 
+// Each floor that anyone waited on has a row, with the figures for all who waited there.
+spec fn shows_every_floor(rows: [FloorWaits], trips: [Trip]) -> Bool {
+  every trip in trips {
+    any row in rows { row.floor == trip.passenger.from }
+  }
+    and every row in rows {
+      there = trips.filter(trip => trip.passenger.from == row.floor)
+      row.waits.passengers == there.size
+        and row.waits.waiting == there.count(trip => trip.fate is :waiting)
+        and row.waits.penalty == there.sum(trip => trip.wait() * trip.wait())
+    }
+}
+
 fn by_floor(trips: [Trip]) -> List<FloorWaits> {
+  claim shows_every_floor(result, trips)
+
   var floors = List<FloorWaits>()
   for floor in 0..tower.floor_count {
+    invariant every trip in trips {
+      trip.passenger.from >= floor or any row in floors { row.floor == trip.passenger.from }
+    }
+
     part = trips.filter(trip => trip.passenger.from == floor)
     if not part.is_empty() { floors.push(FloorWaits { floor, waits: waits.of(part) }) }
   }

@@ -20,6 +20,9 @@ const last_lines = 6
 
 // The trip has to be one that this rulebook gave on this workday.
 pub fn tell(trip: Trip, rulebook: Rulebook, workday: Workday) -> Story {
+  claim result.wait == trip.wait()
+  claim result.from == trip.passenger.from and result.to == trip.passenger.to
+
   passenger = trip.passenger
   var replay = Day(workday)
   while replay.building.place_in_queue(passenger) is none { replay.step(rulebook) }

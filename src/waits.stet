@@ -24,6 +24,10 @@ pub fn of(trips: [Trip]) -> Waits {
   claim result.passengers == trips.size
   claim result.delivered + result.riding + result.waiting == result.passengers
   claim result.waiting == trips.count(trip => trip.fate is :waiting)
+  claim result.riding == trips.count(trip => trip.fate is :riding(_))
+  claim every trip in trips { trip.wait() <= result.longest_wait }
+  claim any trip in trips { trip.wait() == result.longest_wait }
+  claim result.score == score.in_seconds(result.penalty, trips.size)
   claim result.penalty == trips.sum(trip => trip.wait() * trip.wait())
 
   waits: List<Int> = trips.map(trip => Int(trip.wait())).sorted()
