@@ -61,17 +61,39 @@ fn show_night(_: Anyone, request: Request, date: Date) -> NightResults {
 
 // There are no results until the night has finished, since a rank could still change.
 fn night_results(state: State, date: Date) -> NightResults {
+  claim if succeeds {
+    result.results == if state.is_finished(date) { placings(state, date) } else { [] }
+  }
+
   night = summarize(state, date, error.found(state.nights.get(date)))
   NightResults { night, results: if night.is_finished { placings(state, date) } else { [] } }
 }
 
 fn placings(state: State, date: Date) -> List<Placing> {
+  claim result.size == state.entries.count_under(date)
+  claim every id: Text {
+    if state.entries.row((date, id)) is some(entry) {
+      any row in result { row.name == entry.name and row.waits == entry.waits }
+    }
+  }
+
+  claim every row in result {
+    row.rank == 1 + result.count(other => other.waits.penalty < row.waits.penalty)
+  }
+
+  claim every i in 1..result.size { result[i - 1].rank <= result[i].rank }
+
   entries = state.entries.all().under(date).values()
   penalties = entries.map(entry => entry.played_waits().penalty)
   placed = entries.map(entry => {
     waits = entry.played_waits()
     Placing { rank: score.rank(waits.penalty, penalties), name: entry.name, waits }
   })
+
+  prove penalties == placed.map(row => row.waits.penalty)
+  prove every row in placed {
+    row.rank == 1 + placed.count(other => other.waits.penalty < row.waits.penalty)
+  }
 
   placed.sorted_by(placing => (placing.rank, placing.name[..]))
 }
@@ -98,14 +120,11 @@ fn show_standings(_: Anyone, request: Request) -> LeagueTable {
 }
 
 fn league_table(state: State) -> LeagueTable {
-  var dates = List<Date>(), nights = List<Penalties>()
-  for row in state.nights.all().reversed() {
-    if dates.size == standings.nights_counted { break }
-    if not state.is_finished(row.key()) { continue }
-    dates.push(row.key())
-    nights.push(penalties_on(state, row.key(), row.value()))
-  }
+  claim result.nights == counted_dates(state)
+  claim result.standings == standings.of(result.nights.map(date => penalties_on(state, date)))
 
+  dates = counted_dates(state)
+  nights = dates.map(date => penalties_on(state, date))
   LeagueTable {
     nights: dates,
     house_score: standings.house_score(nights),
@@ -113,8 +132,68 @@ fn league_table(state: State) -> LeagueTable {
   }
 }
 
-fn penalties_on(state: State, date: Date, night: Night) -> Penalties {
-  players = Map.of(state.entries.all().under(date).to_list(), (((_, id), entry)) => {
+// Returns the latest finished nights, newest first.
+fn counted_dates(state: State) -> List<Date> {
+  claim result.size <= standings.nights_counted
+  claim every i in 1..result.size { result[i - 1] > result[i] }
+  claim every date in result {
+    state.nights.row(date) is not none and state.is_finished(date)
+  }
+
+  // A finished night is left out only to make room for newer ones.
+  claim every date: Date {
+    if state.nights.row(date) is not none and state.is_finished(date) and not result.has(date) {
+      result.size == standings.nights_counted and every counted in result { counted > date }
+    }
+  }
+
+  var dates = List<Date>()
+  for row in state.nights.all().reversed() {
+    invariant dates.size <= standings.nights_counted
+    invariant every i in 1..dates.size { dates[i - 1] > dates[i] }
+    invariant every date: Date {
+      if _rest.rows_left().has(date) {
+        every counted in dates { counted > date }
+      } else if state.nights.row(date) is not none and state.is_finished(date) {
+        dates.has(date)
+      } else {
+        true
+      }
+    }
+
+    if dates.size == standings.nights_counted { break }
+    if state.is_finished(row.key()) { dates.push(row.key()) }
+  }
+
+  dates
+}
+
+fn penalties_on(state: State, date: Date) -> Penalties {
+  claim state.nights.row(date) is some(night)
+    and result.house == night.house.penalty
+    and result.passengers == night.house.passengers
+  claim every id: Text {
+    if state.entries.row((date, id)) is some(entry) {
+      result.players.get(Player { id, name: entry.name }) == entry.waits?.penalty
+    }
+  }
+
+  claim every player, _ in result.players {
+    state.entries.row((date, player.id))?.name == player.name
+  }
+
+  night = state.nights.get(date) else panic("its date came from the table")
+  entries = state.entries.all().under(date).to_list()
+  prove every (key, entry) in entries { key.0 == date and state.entries.row(key) == entry }
+  prove every id: Text {
+    state.entries.row((date, id)) is none or entries.map(row => row.0).has((date, id))
+  }
+
+  prove every id: Text {
+    state.entries.row((date, id)) is none or any (key, _) in entries { key == (date, id) }
+  }
+
+  players = Map.of(entries, (((_, id), entry)) => {
     (Player { id, name: entry.name }, entry.played_waits().penalty)
   })
 

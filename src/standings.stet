@@ -20,31 +20,98 @@ pub data Standing is Json {
 
 // On a night that a player missed, the house rules stand in for theirs.
 fn total(player: Player, nights: [Penalties]) -> Int {
+  claim result == charged(player, nights)
+
   nights.sum(night => night.players.get(player) else night.house)
 }
 
 // Lists everyone who played on any of these nights, best first.
 pub fn of(nights: [Penalties]) -> List<Standing> {
+  spec players = everyone_in(nights)
+
+  // There's one row for each player.
+  claim result.size == players.size
+  claim every player in players {
+    any row in result { is_true_of(row, player, nights) }
+  }
+
+  claim every row in result {
+    any player in players { is_true_of(row, player, nights) }
+  }
+
   claim every i in 1..result.size { result[i - 1].penalty <= result[i].penalty }
+  claim every row in result {
+    row.rank == 1 + result.count(other => other.penalty < row.penalty)
+  }
+
+  everyone = everyone_in(nights)
+  totals = everyone.map(player => total(player, nights))
+  var rows = everyone.map(player => row_of(player, nights, totals))
+  prove every i, player in everyone {
+    is_true_of(rows[i], player, nights) and rows[i].penalty == totals[i]
+  }
+
+  prove every row in rows {
+    totals.count(other => other < row.penalty) == rows.count(other => other.penalty < row.penalty)
+  } by {
+    prove totals == rows.map(other => other.penalty)
+  }
+
+  prove every row in rows {
+    row.rank == 1 + rows.count(other => other.penalty < row.penalty)
+  }
+
+  spec unsorted = rows
+  rows.sort_by(row => (row.penalty, row.name[..]))
+  prove every row in unsorted { rows.has(row) }
+  prove every row in rows { unsorted.has(row) }
+  rows
+}
+
+fn row_of(player: Player, nights: [Penalties], totals: [Int]) -> Standing {
+  claim is_true_of(result, player, nights)
+  claim result.rank == 1 + totals.count(other => other < result.penalty)
+
+  penalty = total(player, nights)
+  Standing {
+    rank: score.rank(penalty, totals),
+    name: player.name,
+    nights_played: nights.count(night => night.players.has(player)),
+    penalty,
+    score: score.in_seconds(penalty, nights.sum(night => night.passengers)),
+  }
+}
+
+spec fn is_true_of(row: Standing, player: Player, nights: [Penalties]) -> Bool {
+  row.name == player.name
+    and row.nights_played == nights.count(night => night.players.has(player))
+    and row.penalty == charged(player, nights)
+}
+
+// A player is charged for every night: their own penalty if they played, and else the house's.
+spec fn charged(player: Player, nights: [Penalties]) -> Int {
+  nights.sum(night => if night.players.has(player) { night.players[player] } else { night.house })
+}
+
+fn everyone_in(nights: [Penalties]) -> List<Player> {
+  claim every player: Player {
+    result.has(player) == any night in nights { night.players.has(player) }
+  }
+
+  claim every j in 0..result.size {
+    every i in 0..j { result[i] != result[j] }
+  }
 
   var everyone = Set<Player>()
-  for night in nights { everyone.extend(night.players.keys()) }
-
-  passengers = nights.sum(night => night.passengers)
-  totals = everyone.map(player => total(player, nights))
-  var rows = everyone.map(player => {
-    penalty = total(player, nights)
-    Standing {
-      rank: score.rank(penalty, totals),
-      name: player.name,
-      nights_played: nights.count(night => night.players.has(player)),
-      penalty,
-      score: score.in_seconds(penalty, passengers),
+  for done, night in nights {
+    invariant every player: Player {
+      everyone.has(player) == any earlier in nights[..done] { earlier.players.has(player) }
     }
-  })
 
-  rows.sort_by(row => (row.penalty, row.name[..]))
-  rows
+    everyone.extend(night.players.keys())
+  }
+
+  everyone.keys()
 }
 
 // Returns none if there are no nights.

@@ -37,12 +37,23 @@ pub State is store.Tables
 
 pub const database = saved_state.Database<State>.new()
 
-pub fn State.last_night(self) -> Date? { @nights.all().reversed().limit(1).keys().first() }
+pub fn State.last_night(self) -> Date? {
+  claim if result is some(last) { @nights.row(last) is not none }
+  claim every date: Date {
+    @nights.row(date) is none or (result is some(last) and date <= last)
+  }
+
+  @nights.all().reversed().limit(1).keys().first()
+}
 
 // A workday is closed to new rules once it, or a later one, has been drawn.
 pub fn State.is_closed(self, date: Date) -> Bool { @last_night() is some(last) and date <= last }
 
 pub fn State.is_finished(self, date: Date) -> Bool {
+  claim result == every player: Text {
+    @entries.row((date, player)) is none or @entries.row((date, player))?.waits is not none
+  }
+
   @entries.count_by(it => it.unplayed, date) == 0
 }
 
