@@ -46,6 +46,14 @@ fn draw(edit state: State, edit tx: Tx) {
   state.nights.insert(date, Night { seed, repair: report.repair_notice(drawn), house })
 
   for member in tx.members.list().items {
+    invariant every key: (Date, Text) {
+      state.entries.row(key) == (old state).entries.row(key)
+        or (key.0 == date
+          and (old state).entries.row(key) is none
+          and state.entries.row(key) is some(entry)
+          and entry.waits is none)
+    }
+
     if state.rulebooks.all().under(member.id).through((member.id, date)).count() == 0 { continue }
     state.entries.insert((date, member.id), Entry { name: member.name })
     Turns {}.add(edit tx, member.id, Turn { date, player: member.id })
@@ -63,9 +71,9 @@ fn play(job: jobs.Job<Turn>) -> Report? {
 
 fn save(edit state: State, edit _tx: Tx, turn: Turn, played: Report?) {
   report = played else return
-  is_still_here =
-    state.entries.update((turn.date, turn.player), entry => { entry.waits = report.waits })
-  if is_still_here {
+  entry = state.entries.get((turn.date, turn.player)) else return  // The player has left.
+  if entry.waits is none {
+    state.entries.put((turn.date, turn.player), Entry { name: entry.name, waits: report.waits })
     state.reports.insert((turn.player, turn.date), Private(turn.player, report))
   }
 }

@@ -59,12 +59,37 @@ pub fn State.is_finished(self, date: Date) -> Bool {
 
 // The library calls this as the member who has left.
 pub fn State.remove_member(edit self, edit tx: Tx, _member_id: Str) {
+  // Everything of theirs goes, and nothing of anyone else's.
+  claim every key: (Date, Text) {
+    @entries.row(key) == if key.1 == tx.user_id { none } else { (old @entries).row(key) }
+  }
+
+  claim every key: (Text, Date) {
+    if key.0 == tx.user_id {
+      @rulebooks.row(key) is none and @reports.row(key) is none
+    } else {
+      @rulebooks.row(key) == (old @rulebooks).row(key)
+        and @reports.row(key) == (old @reports).row(key)
+    }
+  }
+
   // A new table won't compile until it's listed here.
   State { rulebooks: _, nights: _, entries: _, reports: _ } = self
 
   _ = @rulebooks.remove_range(:under(tx.user_id))
   _ = @reports.remove_range(:under(tx.user_id))
-  for key in @entries.all_with_key(it => it.player, tx.user_id).keys() { @entries.remove(key) }
+  keys = @entries.all_with_key(it => it.player, tx.user_id).keys()
+  prove every key: (Date, Text) {
+    keys.has(key) == (key.1 == tx.user_id and @entries.row(key) is not none)
+  }
+
+  for done, key in keys {
+    invariant every other: (Date, Text) {
+      @entries.row(other) == if keys[..done].has(other) { none } else { (old @entries).row(other) }
+    }
+
+    @entries.remove(key)
+  }
 }
 
 pub State is saved_state.Stored {
@@ -78,32 +103,68 @@ pub State is saved_state.Stored {
       player == tx.user_id and (new is none or new?.owner == player)
     })
 
-    tx.guard_rule("a player can change only their own rulebooks", own_rulebooks)
+    kept_own_rulebooks =
+      tx.keeps_rule("a player can change only their own rulebooks", own_rulebooks)
+    proved require kept_own_rulebooks
 
     in_time = rulebooks.all_changes(before.rulebooks, ((_, since), _, new) => {
       new is none or not before.is_closed(since)
     })
 
-    tx.guard_rule("no rules are submitted for a workday that's been drawn", in_time)
+    kept_in_time = tx.keeps_rule("no rules are submitted for a workday that's been drawn", in_time)
+    proved require kept_in_time
+
+    // Otherwise a turn could be played with older rules, or wait forever for any.
+    stays = rulebooks.all_changes(before.rulebooks, ((player, since), _, new) => {
+      new is not none
+        or not before.is_closed(since)
+        or entries.count_by(it => it.player, player) == 0
+    })
+
+    kept_stays = tx.keeps_rule("rules that have played stay as long as their player does", stays)
+    proved require kept_stays
 
     drawn_once = nights.all_changes(before.nights, (date, _, _) => not before.is_closed(date))
-    tx.guard_rule("nights are drawn in order, and never change", drawn_once)
+    kept_drawn_once = tx.keeps_rule("nights are drawn in order, and never change", drawn_once)
+    proved require kept_drawn_once
 
     played_once = entries.all_changes(before.entries, ((date, player), was, new) => {
       match (was, new) {
-        (none, _) => nights.has(date) and not before.nights.has(date)
-        (some(earlier), some(_)) => earlier.waits is none
+        (none, _) => nights.has(date) and not before.nights.has(date) and new?.waits is none
+        (some(earlier), some(later)) => earlier.waits is none and later.name == earlier.name
         (some(_), none) => player == tx.user_id
       }
     })
 
-    tx.guard_rule("an entry is made at the draw, and its result never changes", played_once)
+    kept_played_once =
+      tx.keeps_rule("an entry is made at the draw, and its result never changes", played_once)
+    proved require kept_played_once
 
     true_reports = reports.all_changes(before.reports, ((player, _), was, new) => match new {
       some(report) => was is none and report.owner == player
       none => player == tx.user_id
     })
 
-    tx.guard_rule("a report belongs to its player, and never changes", true_reports)
+    kept_true_reports =
+      tx.keeps_rule("a report belongs to its player, and never changes", true_reports)
+    proved require kept_true_reports
+
+    results_have_reports = entries.all_changes(before.entries, ((date, player), _, new) => {
+      if new is some(entry) {
+        entry.waits is none or reports.has((player, date))
+      } else {
+        not reports.has((player, date))
+      }
+    })
+
+    reports_have_results = reports.all_changes(before.reports, ((player, date), _, new) => {
+      (new is not none) == (entries.get((date, player))?.waits is not none)
+    })
+
+    kept_together = tx.keeps_rule(
+      "a result and its report come and go together",
+      results_have_reports and reports_have_results,
+    )
+    proved require kept_together
   }
 }

@@ -33,10 +33,11 @@ fn report_of(owner: Str, name: Str = "") -> Private<Report> {
   })
 }
 
-// Monday has been drawn. Ann's turn has been played, and Bo's hasn't.
+// Monday has been drawn. Ann's turn has been played, and Bo's hasn't. Di starts on Tuesday.
 fn on_monday_night() -> State {
   var state = State {}
   for player in ["ann", "bo"] { state.rulebooks.put((player, monday), rulebook_of(player)) }
+  state.rulebooks.put(("di", tuesday), rulebook_of("di"))
   state.nights.put(monday, night(1))
   state.entries.put((monday, "ann"), result(noon.second))
   state.reports.put(("ann", monday), report_of("ann"))
@@ -58,11 +59,20 @@ test "a player can change only their own rulebooks" {
   expect not is_allowed("bo", state => state.rulebooks.put(("bo", tuesday), rulebook_of("ann")))
   expect not is_allowed("bo", state => state.rulebooks.put(("cy", tuesday), rulebook_of("cy")))
   expect not is_allowed("bo", state => state.rulebooks.remove(("ann", monday)))
+  expect not is_allowed("bo", state => state.rulebooks.remove(("di", tuesday)))
 }
 
 test "no rules are submitted for a workday that's been drawn" {
   date = each(sunday, monday)
   expect not is_allowed("cy", state => state.rulebooks.put(("cy", date), rulebook_of("cy")))
+}
+
+test "rules that have played stay as long as their player does" {
+  expect not is_allowed("bo", state => state.rulebooks.remove(("bo", monday)))
+  expect is_allowed("bo", state => {
+    state.rulebooks.remove(("bo", monday))
+    state.entries.remove((monday, "bo"))
+  })
 }
 
 test "nights are drawn in order, and never change" {
@@ -72,24 +82,60 @@ test "nights are drawn in order, and never change" {
   expect not is_allowed("", state => state.nights.remove(monday))
 }
 
+// Saves a result with its report, so that only the rule in question can refuse them.
+fn State.finish_turn(edit self, player: Str, entry: Entry, report: Private<Report>) {
+  @entries.put((monday, player), entry)
+  @reports.put((player, monday), report)
+}
+
+fn State.erase_turn(edit self, player: Str) {
+  @entries.remove((monday, player))
+  @reports.remove((player, monday))
+}
+
 test "an entry is made at the draw, and its result never changes" {
-  expect is_allowed("", state => state.entries.put((monday, "bo"), result(clock.opening)))
+  expect is_allowed("", state => state.finish_turn("bo", result(clock.opening), report_of("bo")))
   expect not is_allowed("", state => state.entries.put((monday, "ann"), result(clock.opening)))
+  expect not is_allowed("", state => state.entries.put((monday, "bo"), Entry { name: "cy" }))
   expect not is_allowed("", state => state.entries.put((monday, "cy"), Entry { name: "" }))
   expect not is_allowed("", state => state.entries.put((tuesday, "bo"), Entry { name: "" }))
+  expect not is_allowed("ann", state => state.entries.remove((monday, "bo")))
   expect not is_allowed("bo", state => state.entries.remove((monday, "ann")))
 }
 
+test "an entry starts without a result" {
+  has_result = each(false, true)
+  is_drawn = is_allowed("", state => {
+    state.nights.put(tuesday, night(2))
+    state.entries.put(
+      (tuesday, "bo"),
+      if has_result { result(noon.second) } else { Entry { name: "" } },
+    )
+    if has_result { state.reports.put(("bo", tuesday), report_of("bo")) }
+  })
+
+  expect is_drawn == not has_result
+}
+
 test "a report belongs to its player, and never changes" {
-  expect is_allowed("", state => state.reports.put(("bo", monday), report_of("bo")))
-  expect not is_allowed("", state => state.reports.put(("bo", monday), report_of("ann")))
+  expect is_allowed("", state => state.finish_turn("bo", result(noon.second), report_of("bo")))
+  expect not is_allowed("", state => state.finish_turn("bo", result(noon.second), report_of("ann")))
   expect not is_allowed("", state => state.reports.put(("ann", monday), report_of("ann", "Zoe")))
   expect not is_allowed("bo", state => state.reports.remove(("ann", monday)))
+  expect not is_allowed("bo", state => state.erase_turn("ann"))
+}
+
+test "a result and its report come and go together" {
+  expect not is_allowed("", state => state.entries.put((monday, "bo"), result(noon.second)))
+  expect not is_allowed("", state => state.reports.put(("bo", monday), report_of("bo")))
+  expect not is_allowed("ann", state => state.reports.remove(("ann", monday)))
+  expect not is_allowed("ann", state => state.entries.remove((monday, "ann")))
+  expect is_allowed("ann", state => state.erase_turn("ann"))
 }
 
 test "a removed member's rows are deleted, and nobody else's are" {
   var state = on_monday_night(), tx = saved_state.fake_tx("ann", Moment.epoch())
   state.remove_member(edit tx, "ann")
-  expect state.rulebooks.all().keys() == [("bo", monday)]
+  expect state.rulebooks.all().keys() == [("bo", monday), ("di", tuesday)]
   expect state.entries.all().keys() == [(monday, "bo")] and state.reports.size() == 0
 }
