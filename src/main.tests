@@ -6,10 +6,12 @@ import time
 import server/access_test { Customer }
 import server/request_search
 import server/scenarios {
-  Reply, TestClient, anonymous, as_user, becomes_true, checkpoint, day, kill, move_clock, start,
-  stored_rows, wait,
+  Reply, TestClient, anonymous, as_user, becomes_true, checkpoint, day, kill, move_clock,
+  power_loss, start, stored_rows, wait,
 }
 import server/two_worlds
+import ./quick_days { QuickDays }
+import ./referee { Referee }
 
 const nearest = `{"periods":[{"from":"07:00","rules":[{"pick":"nearest"}]}]}`
 const emptiest = `{"periods":[{"from":"07:00","rules":[{"pick":"emptiest"}]}]}`
@@ -170,9 +172,7 @@ test "a night that ignored everyone stays in the standings for seven nights" wit
   })
 }
 
-test "a player who leaves as a night is played is erased, and the night still finishes"
-    with scenarios {
-  set_time_limit(5m)
+fn check_leaving_at_midnight() {
   with_server(() => {
     (ann, _) = (enter("ann", nearest), enter("bo", nearest))
     simulate(only: [], () => {
@@ -185,6 +185,18 @@ test "a player who leaves as a night is played is erased, and the night still fi
     expect places(anonymous().get("/nights/2027-03-01"), "results") == ["1 bo"]
     for table in ["rulebooks", "entries", "reports"] { expect stored_rows(table).size == 1 }
   })
+}
+
+test "a player who leaves as a night is played is erased, and the night still finishes"
+    with scenarios {
+  set_time_limit(5m)
+  check_leaving_at_midnight()
+}
+
+test "leaving at midnight is tried at many more moments, on quick days"
+    with scenarios, Referee = QuickDays {} {
+  set_time_limit(5m)
+  check_leaving_at_midnight()
 }
 
 // Two players change their rules just after midnight, as the workday is drawn.
@@ -214,9 +226,7 @@ test "rules that come just after midnight wait for the next night" with scenario
   })
 }
 
-test "whatever fails at midnight, each player is played with the rules that they had in time"
-    with scenarios {
-  set_time_limit(5m)
+fn check_midnight_under_faults() {
   with_server(() => {
     players = [enter("ann", nearest), enter("bo", nearest)]
     replies = simulate(() => submit_at_midnight(players))
@@ -229,7 +239,35 @@ test "whatever fails at midnight, each player is played with the rules that they
       is_in_time = saved.text_at("plays_from") == "2027-03-01" and saved.contains("emptiest")
       expect pick == if is_in_time { "emptiest" } else { "nearest" }
     }
+
+    // What's published is what each player was told, and it outlasts a power cut.
+    night = anonymous().get("/nights/2027-03-01")
+    expect night.int_at("results.size") == 2
+    for place in 0..2 {
+      player = players[Int(night.text_at("results.{place}.name") == "bo")]
+      report = player.get("/nights/2027-03-01/report")
+      expect report.json_at("report.waits") == night.json_at("results.{place}.waits")
+      expect report.json_at("report.repair") == night.json_at("night.repair")
+    }
+
+    power_loss()
+    start([])
+    wait(3s)
+    expect anonymous().get("/nights/2027-03-01").body == night.body
   })
+}
+
+test "whatever fails at midnight, each player is played with the rules that they had in time"
+    with scenarios {
+  set_time_limit(5m)
+  check_midnight_under_faults()
+}
+
+// Real workdays leave time for only a tenth of the faults.
+test "every single fault at midnight is tried, on quick days"
+    with scenarios, Referee = QuickDays {} {
+  set_time_limit(5m)
+  check_midnight_under_faults()
 }
 
 test "rules are in time if the clock goes back before their workday is drawn" with scenarios {

@@ -1,6 +1,5 @@
 // The night's work. One change draws the workday and enters every player, and then a job for each
 // plays their rules, so that a restart loses nothing and slow rules hold up no request.
-import cores
 import error
 import json { Json }
 import time { Date }
@@ -10,11 +9,10 @@ import server/private_rows { Private }
 import server/saved_state { Tx }
 import ./access
 import ./day
+import ./referee { Referee }
 import ./report { Report }
-import ./rulebook
 import ./state { database, Entry, Night, State }
 import ./waits
-import ./workday
 
 data Turn { date: Date, player: Text }
 Turn is Json { is_saved = true }
@@ -41,9 +39,8 @@ fn draw(edit state: State, edit tx: Tx) {
   if state.is_closed(date) { return }  // The clock has been set back.
 
   seed = Random.bytes(8).load_le64(0)
-  drawn = workday.draw(seed)
-  house = waits.of(day.play(rulebook.house, drawn))
-  state.nights.insert(date, Night { seed, repair: report.repair_notice(drawn), house })
+  (repair, house) = Referee.play_house(seed)
+  state.nights.insert(date, Night { seed, repair, house })
 
   for member in tx.members.list().items {
     invariant every key: (Date, Text) {
@@ -65,8 +62,9 @@ fn play(job: jobs.Job<Turn>) -> Report? {
   (date, player) = (job.value.date, job.value.player)
   night = database.state().nights.get(date) else panic("a night is never removed")
   rules = try access.rulebook_for(database.state(), player, date)
-  cores.compute(() => report.make(rules, workday.draw(night.seed)))
-    else fail error.unavailable("the turn was interrupted")
+  :played(report) =
+    Referee.play(rules, night.seed) else fail error.unavailable("the turn was interrupted")
+  report
 }
 
 fn save(edit state: State, edit _tx: Tx, turn: Turn, played: Report?) {

@@ -1,0 +1,52 @@
+// A referee for scenes that are about the league and not the elevators. Its workday has one
+// passenger, whose wait tells which seed and which rules were played.
+import sim
+import ./clock { WallTime }
+import ./passenger { Passenger }
+import ./referee { Referee }
+import ./report { RepairNotice, Report }
+import ./rulebook { Pick, Rulebook }
+import ./story { Story }
+import ./trip { Trip }
+import ./waits { Waits }
+
+pub data QuickDays {}
+
+pub QuickDays is Referee {
+  fn play_house(self, seed: u64) -> (RepairNotice, Waits) {
+    (repair_on(seed), one_wait(house_wait(seed)))
+  }
+
+  fn play(self, rules: Rulebook, seed: u64) -> Referee.play {
+    if sim.should_fail("play") { return :interrupted }
+    Sim.delay(500)  // so that a player can leave, or the server crash, during a turn
+    wait = house_wait(seed) + handicap(rules.periods[0].rules.first()?.pick else :nearest)
+    unluckiest = Story { name: "", from: 0, to: 1, wait, lines: [] }
+    :played(Report {
+      repair: repair_on(seed),
+      waits: one_wait(wait),
+      unluckiest,
+      by_hour: [],
+      by_floor: [],
+    })
+  }
+}
+
+// How many seconds longer the wait is than under the house rules.
+pub table handicap(pick: Pick) -> Int {
+  :nearest      => -10
+  :emptiest     => 20
+  :fewest_stops => 0
+}
+
+fn house_wait(seed: u64) -> Int { 10 + Int(seed % 1000) }
+
+fn repair_on(seed: u64) -> RepairNotice {
+  from = WallTime { second: clock.opening + Int(seed % 40_000) }
+  RepairNotice { car: "A", from, until: WallTime { second: clock.closing } }
+}
+
+fn one_wait(seconds: Int) -> Waits {
+  passenger = Passenger { person: 0, arrives: clock.opening, from: 0, to: 1 }
+  waits.of([Trip { passenger, fate: :riding(clock.opening + seconds) }])
+}
