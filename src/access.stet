@@ -23,7 +23,35 @@ pub fn own_report(state: State, caller: http.SignedIn<Text>, date: Date) -> (Rep
 // Returns the rulebook that plays a workday. This takes any player, so package.stet lets only the
 // nightly work call it.
 pub fn rulebook_for(state: State, player: Str, date: Date) -> Rulebook? {
-  in_force = state.rulebooks.all().under(player).through((player, date)).reversed().limit(1)
-  stored = try in_force.values().first()
-  try stored.read(private_rows.read_as(player))
+  claim every since: Date {
+    if is_in_force(state, player, since, date)
+        and state.rulebooks.row((player, since)) is some(stored) {
+      result == stored.read(private_rows.read_as(player))
+    }
+  }
+
+  claim result is none or any since: Date { is_in_force(state, player, since, date) }
+
+  // A player saves at most one rulebook for each date, so there are few to pass over.
+  for row in state.rulebooks.all().under(player).reversed() {
+    invariant every since: Date {
+      since > date
+        or state.rulebooks.row((player, since)) is none
+        or _rest.rows_left().has((player, since))
+    }
+
+    if row.key().1 <= date {
+      prove is_in_force(state, player, row.key().1, date)
+      return try row.value().read(private_rows.read_as(player))
+    }
+  }
+
+  none
+}
+
+// Of the player's rulebooks that were in time for this workday, the one from `since` is the newest.
+spec fn is_in_force(state: State, player: Str, since: Date, date: Date) -> Bool {
+  state.rulebooks.row((player, since)) is not none and since <= date and every later: Date {
+    not (since < later <= date) or state.rulebooks.row((player, later)) is none
+  }
 }

@@ -11,6 +11,7 @@ import ./access
 import ./day
 import ./referee { Referee }
 import ./report { Report }
+import ./rulebook { Rulebook }
 import ./state { database, Entry, Night, State }
 import ./waits
 
@@ -35,6 +36,12 @@ pub fn add_work(edit router: http.Router<Text>) {
 // Draws the workday of the date that has just ended. The seed doesn't exist until now, so nobody
 // can have fitted their rules to it.
 fn draw(edit state: State, edit tx: Tx) {
+  claim every date: Date {
+    if (old state).nights.row(date) is none and state.nights.row(date) is some(night) {
+      (night.repair, night.house) == Referee.play_house(night.seed)
+    }
+  }
+
   date = time.date(tx.now - 24h)
   if state.is_closed(date) { return }  // The clock has been set back.
 
@@ -59,15 +66,40 @@ fn draw(edit state: State, edit tx: Tx) {
 
 // Returns none if the player has left.
 fn play(job: jobs.Job<Turn>) -> Report? {
-  (date, player) = (job.value.date, job.value.player)
-  night = database.state().nights.get(date) else panic("a night is never removed")
-  rules = try access.rulebook_for(database.state(), player, date)
+  claim before rules_and_seed(_, turn) { turn == job.value }
+  claim before Referee.play(rules, seed) {
+    last rules_and_seed returned some(found) and found == (rules, seed)
+  }
+
+  claim if succeeds and result is some(report) {
+    last Referee.play returned :played(played) and played == report
+  }
+
+  (rules, seed) = try rules_and_seed(database.state(), job.value)
   :played(report) =
-    Referee.play(rules, night.seed) else fail error.unavailable("the turn was interrupted")
+    Referee.play(rules, seed) else fail error.unavailable("the turn was interrupted")
   report
 }
 
+fn rules_and_seed(state: State, turn: Turn) -> (Rulebook, u64)? {
+  claim result?.0 == access.rulebook_for(state, turn.player, turn.date)
+  claim result is none or result?.1 == state.nights.row(turn.date)?.seed
+
+  night = state.nights.get(turn.date) else panic("a night is never removed")
+  (try access.rulebook_for(state, turn.player, turn.date), night.seed)
+}
+
 fn save(edit state: State, edit _tx: Tx, turn: Turn, played: Report?) {
+  // The result that everyone sees is the one in the player's report.
+  spec key = (turn.date, turn.player)
+  claim state.entries.differs_only_at(old state.entries, key)
+  claim if played is some(report)
+      and (old state).entries.row(key) is some(entry)
+      and entry.waits is none {
+    state.entries.row(key)?.waits == report.waits
+      and state.reports.row((turn.player, turn.date)) == Private(turn.player, report)
+  }
+
   report = played else return
   entry = state.entries.get((turn.date, turn.player)) else return  // The player has left.
   if entry.waits is none {
