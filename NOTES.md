@@ -39,7 +39,7 @@ The spec is a short brief, so these were decided without asking.
 - A repair starts between 09:00 and 16:00, unannounced, and lasts one to two hours. The car delivers
   its riders, and then stands where it is.
 - A story of more than 21 lines keeps its first 14 and its last 6.
-- Names and waiting times are public. Leaving erases a player's rules, reports and past results, so
-  someone who joins again starts as a newcomer.
+- Names and waiting times are public. Leaving erases a player's rules, reports and past results within
+  seconds, so someone who joins again starts as a newcomer.
 - The league takes 1,000 members, and the next to join gets 507. Each may play 30 practice days a
   minute. A rulebook may take 256 KiB, and its title 200 bytes.

@@ -2,7 +2,7 @@
 // Monday 2027-03-01, just after 09:00 UTC.
 import sim
 import tasks
-import time
+import time { Date }
 import server/access_test { Customer }
 import server/request_search
 import server/scenarios {
@@ -12,6 +12,7 @@ import server/scenarios {
 import server/two_worlds
 import ./quick_days { QuickDays }
 import ./referee { Referee }
+import ./rulebook { Pick }
 
 const nearest = `{"periods":[{"from":"07:00","rules":[{"pick":"nearest"}]}]}`
 const emptiest = `{"periods":[{"from":"07:00","rules":[{"pick":"emptiest"}]}]}`
@@ -354,4 +355,126 @@ test "an old session needs the password to delete the account" with scenarios {
     expect ann.delete("/me").status() == 403
     expect leave(ann).status() == 204
   })
+}
+
+// The rest of this file compares the server with a plain model of the league.
+type Who = ann | bo | cy
+type Action = submit(Who, Pick) | leave(Who) | pass_nights(Nights) | outage | crash
+type Nights = Int where 1 <= it <= 4
+type Actions = List<Action> where it.size <= 14
+
+// Each player's `pick`, and how long the house rules' one passenger waited.
+data ModelNight { date: Date, picks: Map<Who, Pick>, house_wait: Int }
+
+fn ModelNight.penalty(self, who: Who) -> Int {
+  seconds = @house_wait + (@picks.get(who).map(pick => quick_days.handicap(pick)) else 0)
+  seconds * seconds
+}
+
+// Returns a table's lines, for these players and their penalties.
+fn ranked(penalties: [(Who, Int)]) -> List<Text> {
+  penalties.sorted_by(((who, penalty)) => (penalty, Int(who))).map(((who, penalty)) => {
+    "{1 + penalties.count(other => other.1 < penalty)} {who.name} {penalty}"
+  })
+}
+
+fn shown(reply: Reply, list: Str, penalty: Str) -> List<Text> {
+  lines = places(reply, list)
+  List.filled_by(lines.size, index => "{lines[index]} {reply.int_at("{list}.{index}.{penalty}")}")
+}
+
+fn expect_league(nights: [ModelNight], clients: Map<Who, TestClient>) {
+  expect anonymous().get("/nights?limit=200").int_at("nights.size") == nights.size
+  for night in nights {
+    expect shown(anonymous().get("/nights/{night.date}"), "results", "waits.penalty")
+      == ranked(night.picks.keys().map(who => (who, night.penalty(who))))
+
+    for who, client in clients {
+      report = client.get("/nights/{night.date}/report")
+      if night.picks.get(who) is some(pick) {
+        expect report.text_at("rulebook.periods.0.rules.0.pick") == pick.name
+        expect report.int_at("report.waits.penalty") == night.penalty(who)
+      } else {
+        expect report.status() == 404
+      }
+    }
+  }
+
+  counted = nights.last_items(7)
+  listed = Who.all.filter(who => counted.any(night => night.picks.has(who)))
+  expect shown(anonymous().get("/standings"), "standings", "penalty")
+    == ranked(listed.map(who => (who, counted.sum(night => night.penalty(who)))))
+}
+
+fn today() -> Date { time.date(Moment.from_ms(checkpoint().at)) }
+
+fn model_night(date: Date, picks: Map<Who, Pick>) -> ModelNight {
+  house_wait = anonymous().get("/nights/{date}").int_at("night.house.longest_wait")
+  ModelNight { date, picks, house_wait }
+}
+
+fn compare_with_model(actions: [Action]) {
+  with_server(() => {
+    var clients = Map<Who, TestClient>(), picks = Map<Who, Pick>(), nights = List<ModelNight>()
+    wait(10s)
+    for action in actions {
+      match action {
+        :submit(who, pick) => {
+          if not clients.has(who) { clients[who] = sign_up(who.name) }
+          reply = clients[who].put("/rulebook", nearest.replace("nearest", pick.name))
+          expect reply.text_at("plays_from") == "{today()}"
+          picks[who] = pick
+        }
+        :leave(who) => if clients.swap_remove(who) is some(client) {
+          expect leave(client).status() == 204
+          wait(3s)  // Their rows are erased in the background.
+          _ = picks.swap_remove(who)
+          for edit night in nights { _ = night.picks.swap_remove(who) }
+        }
+        :pass_nights(count) => for _ in 0..count {
+          date = today()
+          pass_night()
+          nights.push(model_night(date, picks))
+        }
+        :outage => {
+          kill()
+          move_clock(day)
+          date = today()
+          skip_to_midnight()
+          start([])
+          wait(10s)
+          nights.push(model_night(date, picks))
+        }
+        :crash => {
+          power_loss()
+          start([])
+        }
+      }
+
+      expect_league(nights, clients)
+    }
+  })
+}
+
+test "the league agrees with a plain list of nights" (actions: Actions)
+    with scenarios, Referee = QuickDays {} {
+  set_time_limit(5m)
+  compare_with_model(actions)
+}
+
+test "the league agrees with the list once nights start to drop out of the standings"
+    with scenarios, Referee = QuickDays {} {
+  compare_with_model([
+    :submit(:ann, :emptiest),
+    :submit(:bo, :nearest),
+    :pass_nights(3),
+    :submit(:cy, :fewest_stops),
+    :submit(:ann, :nearest),
+    :outage,
+    :leave(:bo),
+    :pass_nights(4),
+    :submit(:bo, :emptiest),
+    :crash,
+    :pass_nights(3),
+  ])
 }
