@@ -8,6 +8,8 @@ import ./state { State }
 
 // Returns the caller's newest rulebook, with the first workday that it plays.
 pub fn own_rulebook(state: State, caller: http.SignedIn<Text>) -> (Date, Rulebook)? {
+  claim before private_rows.read_as(owner) { owner == caller.id }
+
   newest = state.rulebooks.all().under(caller.id).reversed().limit(1).to_list()
   ((_, since), stored) = try newest.first()
   (since, try stored.read(private_rows.read_as(caller.id)))
@@ -15,6 +17,8 @@ pub fn own_rulebook(state: State, caller: http.SignedIn<Text>) -> (Date, Ruleboo
 
 // Returns the caller's report on a night, with the rulebook that played it.
 pub fn own_report(state: State, caller: http.SignedIn<Text>, date: Date) -> (Report, Rulebook)? {
+  claim before private_rows.read_as(owner) { owner == caller.id }
+
   stored = try state.reports.get((caller.id, date))
   report = try stored.read(private_rows.read_as(caller.id))
   (report, rulebook_for(state, caller.id, date) else panic("a report's rulebook is kept"))

@@ -14,6 +14,7 @@ import ./access
 import ./accounts
 import ./nightly
 import ./practice
+import ./privacy
 import ./results
 import ./state { database }
 import ./submissions
@@ -24,6 +25,9 @@ claim never uses private_rows.read_as except [
   access.own_report,
   access.rulebook_for,
 ]
+
+// A night's seed is read only to play a turn.
+claim never uses state.Night.secret_seed except [nightly.rules_and_seed]
 
 // Every player adds work and a report to each night, so their number has a limit.
 const store_options = saved_state.Options { members: members.Options { max_members: 1_000 } }

@@ -1,5 +1,6 @@
 // These tests run the real server on a simulated network, disk and clock. Each scene starts on
 // Monday 2027-03-01, just after 09:00 UTC.
+import json
 import sim
 import tasks
 import time { Date }
@@ -345,6 +346,88 @@ test "nobody else can tell what Ann's rules are" with scenarios {
       outsiders: [bo, anonymous()],
       () => ann.put("/rulebook", emptiest),
     )
+  })
+}
+
+// These play just as `nearest` does, so the public results are the same. But a story names the rule
+// and the period that sent a car, so the report isn't.
+const nearest_in_disguise = """
+  \{"periods":[
+    \{"from":"07:00","rules":[]},
+    \{"from":"07:01","rules":[
+      \{"calls":\{"lit_for_at_least":46800},"pick":"emptiest"},
+      \{"pick":"nearest"}
+    ]}
+  ]}
+  """
+
+fn report_under(player: TestClient, rulebook: Str) -> Reply {
+  expect player.put("/rulebook", rulebook).status() == 200
+  pass_night()
+  report = player.get("/nights/2027-03-01/report")
+  expect report.contains("Rule 2 of the 07:01:00 period") == (rulebook == nearest_in_disguise)
+  report
+}
+
+test "nobody else can tell what Ann's report says, or which rules played her night" with scenarios {
+  set_time_limit(5m)
+  two_worlds.run(
+    with_server,
+    worlds => {
+      (ann, bo) = (sign_up("ann"), enter("bo", emptiest))
+      _ = worlds.secretly_either(
+        owner: ann,
+        outsiders: [bo, anonymous()],
+        () => report_under(ann, nearest),
+        () => report_under(ann, nearest_in_disguise),
+      )
+
+      worlds.also_get(["/nights/2027-03-01", "/nights/2027-03-01/report"])
+    },
+    except: ["POST /practice"],
+  )  // It's slow, and is proved not to read the store.
+}
+
+// Practice leaves no trace even for its player, so she then submits the rules that she tried.
+fn practice_and_submit(player: TestClient, path: Str, rulebook: Str) -> Reply {
+  expect player.post(path, rulebook).status() == 200
+  player.put("/rulebook", rulebook)
+}
+
+test "nobody else can tell what Ann has practiced" with scenarios {
+  set_time_limit(5m)
+  two_worlds.run(
+    with_server,
+    worlds => {
+      (ann, bo) = (sign_up("ann"), enter("bo", nearest))
+      _ = worlds.secretly_either(
+        owner: ann,
+        outsiders: [bo, anonymous()],
+        () => practice_and_submit(ann, "/practice?day=7", emptiest),
+        () => practice_and_submit(ann, "/practice?day=8", nearest),
+      )
+
+      // Bo tries the same days and rules himself, in place of hundreds of made-up ones.
+      for path in ["/practice?day=7", "/practice?day=8"] {
+        for rules in [nearest, emptiest] { expect bo.post(path, rules).status() == 200 }
+      }
+    },
+    except: ["POST /practice"],
+  )
+}
+
+test "a night's seed is in no reply" with scenarios {
+  with_server(() => {
+    ann = enter("ann", nearest)
+    pass_night()
+    seed = json.parse(stored_rows("nights")[0].value).at("seed").json()
+    paths = [
+      "/nights", "/nights/2027-03-01", "/nights/2027-03-01/report", "/standings", "/rulebook",
+    ]
+    for path in paths {
+      reply = ann.get(path)
+      expect reply.status() == 200 and not reply.contains(seed)
+    }
   })
 }
 

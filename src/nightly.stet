@@ -38,8 +38,13 @@ pub fn add_work(edit router: http.Router<Text>) {
 fn draw(edit state: State, edit tx: Tx) {
   claim every date: Date {
     if (old state).nights.row(date) is none and state.nights.row(date) is some(night) {
-      (night.repair, night.house) == Referee.play_house(night.seed)
+      (night.repair, night.house) == Referee.play_house(night.secret_seed())
     }
+  }
+
+  // Nobody could have known the seed.
+  claim before Referee.play_house(seed) {
+    last Random.bytes returned bytes and bytes.le64(0) == seed
   }
 
   date = time.date(tx.now - 24h)
@@ -47,7 +52,7 @@ fn draw(edit state: State, edit tx: Tx) {
 
   seed = Random.bytes(8).load_le64(0)
   (repair, house) = Referee.play_house(seed)
-  state.nights.insert(date, Night { seed, repair, house })
+  state.nights.insert(date, Night(seed, repair, house))
 
   for member in tx.members.list().items {
     invariant every key: (Date, Text) {
@@ -83,10 +88,10 @@ fn play(job: jobs.Job<Turn>) -> Report? {
 
 fn rules_and_seed(state: State, turn: Turn) -> (Rulebook, u64)? {
   claim result?.0 == access.rulebook_for(state, turn.player, turn.date)
-  claim result is none or result?.1 == state.nights.row(turn.date)?.seed
+  claim result is none or result?.1 == state.nights.row(turn.date)?.secret_seed()
 
   night = state.nights.get(turn.date) else panic("a night is never removed")
-  (try access.rulebook_for(state, turn.player, turn.date), night.seed)
+  (try access.rulebook_for(state, turn.player, turn.date), night.secret_seed())
 }
 
 fn save(edit state: State, edit _tx: Tx, turn: Turn, played: Report?) {

@@ -2,6 +2,7 @@
 import json { Json }
 import server/http { Anyone, Request, SignedIn }
 import server/rate
+import server/saved_state
 import server/verbs { Verbs }
 import ./car
 import ./clock { WallTime }
@@ -45,6 +46,10 @@ fn practice(
   wanted: PracticeDay,
   rulebook: Rulebook,
 ) -> Report {
+  // So practice can't show anything that's stored, or leave anything there.
+  claim never uses saved_state.Store
+  claim if succeeds { result == report.make(rulebook, workday.draw(wanted.day)) }
+
   rate.enforce(practice_days, caller.id)
   request.compute(() => report.make(rulebook, workday.draw(wanted.day)))
 }

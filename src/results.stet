@@ -19,7 +19,7 @@ pub fn add_routes(edit router: http.Router<Text>) {
   router.read("GET /standings", show_standings)
 }
 
-data NightSummary is Json {
+pub data NightSummary is Json {
   date: Date,
   is_finished: Bool,
   players: Int,
@@ -37,30 +37,32 @@ fn summarize(state: State, date: Date, night: Night) -> NightSummary {
   }
 }
 
-type PageSize = Int where 1 <= it <= 200
-data Wanted is http.Query { from: Text = "", limit: PageSize = 30 }
+pub type PageSize = Int where 1 <= it <= 200
+pub data Wanted is http.Query { from: Text = "", limit: PageSize = 30 }
 
-data NightList { nights: List<NightSummary>, next: Text? }
+pub data NightList { nights: List<NightSummary>, next: Text? }
 NightList is Json { writes_null = true }
 
 fn list_nights(_: Anyone, request: Request, wanted: Wanted) -> NightList {
-  database.read(request, state => {
-    newest_first = state.nights.all().reversed()
-    page =
-      newest_first.page(wanted.from, wanted.limit, (date, night) => summarize(state, date, night))
-    NightList { nights: page.items, next: page.next }
-  })
+  database.read(request, state => night_list(state, wanted))
 }
 
-data Placing { rank: Int, name: Text, waits: Waits }
-data NightResults is Json { night: NightSummary, results: List<Placing> }
+pub fn night_list(state: State, wanted: Wanted) -> NightList {
+  newest_first = state.nights.all().reversed()
+  page =
+    newest_first.page(wanted.from, wanted.limit, (date, night) => summarize(state, date, night))
+  NightList { nights: page.items, next: page.next }
+}
+
+pub data Placing { rank: Int, name: Text, waits: Waits }
+pub data NightResults is Json { night: NightSummary, results: List<Placing> }
 
 fn show_night(_: Anyone, request: Request, date: Date) -> NightResults {
   database.read(request, state => night_results(state, date))
 }
 
 // There are no results until the night has finished, since a rank could still change.
-fn night_results(state: State, date: Date) -> NightResults {
+pub fn night_results(state: State, date: Date) -> NightResults {
   claim if succeeds {
     result.results == if state.is_finished(date) { placings(state, date) } else { [] }
   }
@@ -98,28 +100,30 @@ fn placings(state: State, date: Date) -> List<Placing> {
   placed.sorted_by(placing => (placing.rank, placing.name[..]))
 }
 
-data NightReport is Json { date: Date, report: Report, rulebook: Rulebook }
+pub data NightReport is Json { date: Date, report: Report, rulebook: Rulebook }
 
 fn show_report(caller: SignedIn<Text>, request: Request, date: Date) -> NightReport {
-  database.read(request, state => {
-    if error.found(state.entries.get((date, caller.id))).waits is none {
-      fail error.conflict("your rules are still being played", code: "not_played_yet")
-    }
-
-    (report, rulebook) =
-      access.own_report(state, caller, date) else panic("a report is saved with its result")
-    NightReport { date, report, rulebook }
-  })
+  database.read(request, state => night_report(state, caller, date))
 }
 
-data LeagueTable { nights: List<Date>, house_score: Seconds?, standings: List<Standing> }
+pub fn night_report(state: State, caller: SignedIn<Text>, date: Date) -> NightReport {
+  if error.found(state.entries.get((date, caller.id))).waits is none {
+    fail error.conflict("your rules are still being played", code: "not_played_yet")
+  }
+
+  (report, rulebook) =
+    access.own_report(state, caller, date) else panic("a report is saved with its result")
+  NightReport { date, report, rulebook }
+}
+
+pub data LeagueTable { nights: List<Date>, house_score: Seconds?, standings: List<Standing> }
 LeagueTable is Json { writes_null = true }
 
 fn show_standings(_: Anyone, request: Request) -> LeagueTable {
   database.read(request, state => league_table(state))
 }
 
-fn league_table(state: State) -> LeagueTable {
+pub fn league_table(state: State) -> LeagueTable {
   claim result.nights == counted_dates(state)
   claim result.standings == standings.of(result.nights.map(date => penalties_on(state, date)))
 

@@ -9,11 +9,7 @@ test "a night counts only once its last turn has been played" {
   passenger = Passenger { person: 0, arrives: clock.opening, from: 0, to: 1 }
   played = waits.of([Trip { passenger, fate: :waiting }])
   var state = State {}
-  state.nights.put(date, Night {
-    seed: 1,
-    repair: report.repair_notice(workday.draw(1)),
-    house: played,
-  })
+  state.nights.put(date, Night(1, report.repair_notice(workday.draw(1)), played))
 
   state.entries.put((date, "1"), Entry { name: "ann", waits: played })
   state.entries.put((date, "2"), Entry { name: "bo" })

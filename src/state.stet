@@ -8,7 +8,16 @@ import ./rulebook { Rulebook }
 import ./waits { Waits }
 
 // The seed gives the workday. `house` is how the house rules fared on it.
-pub data Night { seed: u64, repair: RepairNotice, house: Waits }
+pub type Night { seed: u64, pub readonly repair: RepairNotice, pub readonly house: Waits }
+
+pub Night is store.Row
+
+pub fn Night.new(seed: u64, take repair: RepairNotice, house: Waits) -> Night {
+  Night { seed, repair, house }
+}
+
+// Nobody is shown this, so main.stet says who may ask for it.
+pub fn Night.secret_seed(self) -> u64 { @seed }
 
 // A player's part in a night, which anyone may see. `waits` is none until it's been played.
 pub data Entry { name: Text, waits: Waits? = none }

@@ -15,7 +15,7 @@ pub fn add_routes(edit router: http.Router<Text>) {
   router.read("GET /rulebook", show)
 }
 
-data Submission is Json { plays_from: Date, rulebook: Rulebook }
+pub data Submission is Json { plays_from: Date, rulebook: Rulebook }
 
 fn submit(caller: SignedIn<Text>, request: Request, rulebook: Rulebook) -> Response {
   database.write(request, caller, (state, tx) => {
@@ -33,8 +33,10 @@ fn first_open_workday(state: State, now: Moment) -> Date {
 }
 
 fn show(caller: SignedIn<Text>, request: Request) -> Submission {
-  database.read(request, state => {
-    (plays_from, rulebook) = error.found(access.own_rulebook(state, caller))
-    Submission { plays_from, rulebook }
-  })
+  database.read(request, state => own_submission(state, caller))
+}
+
+pub fn own_submission(state: State, caller: SignedIn<Text>) -> Submission {
+  (plays_from, rulebook) = error.found(access.own_rulebook(state, caller))
+  Submission { plays_from, rulebook }
 }

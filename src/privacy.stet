@@ -1,0 +1,79 @@
+// Proves that no GET depends on another player's rulebooks or reports. Nothing calls this code.
+import error
+import time { Date }
+import server/http { SignedIn }
+import server/private_rows { Private }
+import ./report { Report }
+import ./results { LeagueTable, NightList, NightReport, NightResults, Wanted }
+import ./rulebook { Rulebook }
+import ./state { State }
+import ./submissions { Submission }
+
+// Every GET route that reads the stored data. Add a case for each new one.
+pub type Get = nights(Wanted) | night(Date) | report(Date) | standings | rulebook
+
+type Reply =
+  | nights(NightList)
+  | night(NightResults)
+  | report(NightReport)
+  | standings(LeagueTable)
+  | rulebook(Submission)
+  | refused(error.Error)
+
+fn reply_to(state: State, caller: SignedIn<Text>, get: Get) -> Reply fails nothing {
+  {
+    match get {
+      :nights(wanted) => Reply.nights(results.night_list(state, wanted))
+      :night(date) => :night(results.night_results(state, date))
+      :report(date) => :report(results.night_report(state, caller, date))
+      :standings => :standings(results.league_table(state))
+      :rulebook => :rulebook(submissions.own_submission(state, caller))
+    }
+  } catch refusal {
+    :refused(refusal)
+  }
+}
+
+// Saving, replacing or removing someone else's report makes no difference to any reply.
+pub fn others_reports_change_no_reply(
+  edit state: State,
+  caller: SignedIn<Text>,
+  get: Get,
+  key: (Text, Date),
+  other: Report?,
+) -> ProofOnly<Bool> fails nothing {
+  claim result
+
+  if key.0 == caller.id { return proof_only(true) }
+  before = reply_to(state, caller, get)
+  if other is some(row) {
+    state.reports.put(key, Private(key.0, row))
+  } else {
+    state.reports.remove(key)
+  }
+
+  after = reply_to(state, caller, get)
+  proof_only(identical(before, after))
+}
+
+// Nor does anything that happens to someone else's rulebooks.
+pub fn others_rulebooks_change_no_reply(
+  edit state: State,
+  caller: SignedIn<Text>,
+  get: Get,
+  key: (Text, Date),
+  other: Rulebook?,
+) -> ProofOnly<Bool> fails nothing {
+  claim result
+
+  if key.0 == caller.id { return proof_only(true) }
+  before = reply_to(state, caller, get)
+  if other is some(row) {
+    state.rulebooks.put(key, Private(key.0, row))
+  } else {
+    state.rulebooks.remove(key)
+  }
+
+  after = reply_to(state, caller, get)
+  proof_only(identical(before, after))
+}
