@@ -113,7 +113,9 @@ pub fn Building.place_in_queue(self, passenger: Passenger) -> Size? {
 // Lets one second pass, with a command for each car.
 pub fn Building.tick(edit self, commands: [Command; tower.car_count]) {
   require @now < clock.closing
+  proved require every index: CarIndex { car.stays_in_shaft(@cars[index].height, commands[index]) }
 
+  claim never panics
   claim @workday == old @workday and @now == old @now + 1
   claim every index: CarIndex { car.obeys((old @cars)[index], commands[index], @cars[index]) }
   claim every landing: Landing { buttons.is_lit(@calls, landing) == @needs_a_car(landing) }
@@ -154,6 +156,8 @@ proof fn present_is_noted_truly(building: Building) {
 }
 
 fn Building.run_cars(edit self, commands: [Command; tower.car_count]) {
+  proved require every index: CarIndex { car.stays_in_shaft(@cars[index].height, commands[index]) }
+
   claim @workday == old @workday and @now == old @now and @calls == old @calls
   claim every index: CarIndex { car.obeys((old @cars)[index], commands[index], @cars[index]) }
 
@@ -172,6 +176,8 @@ fn Building.run_cars(edit self, commands: [Command; tower.car_count]) {
 
 // Open doors stay open for as long as someone goes through them each second.
 fn Building.run_car(edit self, index: CarIndex, command: Command) {
+  proved require car.stays_in_shaft(@cars[index].height, command)
+
   claim @workday == old @workday and @now == old @now and @calls == old @calls
   claim every other: CarIndex { other == index or @cars[other] == (old @cars)[other] }
   claim car.obeys((old @cars)[index], command, @cars[index])

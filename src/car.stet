@@ -25,6 +25,7 @@ pub type Car {
 }
   claim @riders.size <= tower.capacity
   claim @doors is :closed or @height % seconds_per_floor == 0
+  claim @heading is not none or @height % seconds_per_floor == 0
   claim every method { is_safe_change(old self, self) }
 
 // A car moves only with its doors closed, and one second's travel at a time. People get in and out
@@ -62,6 +63,9 @@ pub fn Car.landing_served(self) -> Landing? {
 // Runs the motor or the doors for one second. The command is only heeded at a floor, with the doors
 // closed, and open doors start to close.
 pub fn Car.run(edit self, command: Command) {
+  proved require stays_in_shaft(@height, command)
+
+  claim never panics
   claim @riders == old @riders
   claim obeys(old self, command, self)
 
@@ -83,6 +87,14 @@ pub fn Car.run(edit self, command: Command) {
         @doors = :opening(seconds_to_open - 1)
       }
     }
+  }
+}
+
+pub spec fn stays_in_shaft(height: Height, command: Command) -> Bool {
+  match command {
+    :go(:up) => height < tower.top_floor * seconds_per_floor
+    :go(:down) => height > 0
+    :stay | :open(_) => true
   }
 }
 

@@ -40,6 +40,12 @@ pub fn Day.step(edit self, rulebook: Rulebook) {
 pub fn play(rulebook: Rulebook, workday: Workday) -> List<Trip> {
   claim before Day.step(day, rules) { rules == rulebook and day.building.workday == workday }
   claim never uses Building.tick except [Day.step]
+  claim never uses Dispatcher.decide except [Day.step]
+
+  // A turn that could never finish would hold up the whole night.
+  claim never panics
+  claim terminates
+
   claim result.size == workday.passengers.size
   claim every who: Passenger {
     result.count(trip => trip.passenger == who)

@@ -24,6 +24,11 @@ pub fn Dispatcher.assignment(self, landing: Landing) -> Assignment? {
 // higher rule takes it over, the car fills up or is taken out, or a new period begins.
 pub fn Dispatcher.decide(edit self, rulebook: Rulebook, panel: Panel) -> [Command; tower.car_count]
     uses nothing {
+  proved require panel.cars.size == tower.car_count
+
+  claim never panics
+  claim every index: CarIndex { car.stays_in_shaft(panel.cars[index].height, result[index]) }
+
   @forget_stale(rulebook.period_at(panel.now), panel)
   period = rulebook.periods[@period]
   if not panel.calls.is_empty() { @apply_rules(period, panel) }
@@ -58,7 +63,11 @@ fn Dispatcher.apply_rules(edit self, period: Period, panel: Panel) {
   is_repairing = panel.cars.any(reading => not reading.is_in_service)
   var stops = @count_stops(panel)
   for rank, rule in period.rules {
-    for call in panel.calls {
+    invariant every count in stops { count.abs() <= (rank + 2) * (1 << 50) }
+
+    for done, call in panel.calls {
+      invariant every count in stops { count.abs() <= (rank + 2) * (1 << 50) + 2 * done }
+
       current = @assignment(call.landing)
       if current is some(held) and held.rule <= rank { continue }
       if not fits(call, rule.calls, panel.now, is_repairing) { continue }
@@ -78,6 +87,8 @@ fn Dispatcher.apply_rules(edit self, period: Period, panel: Panel) {
 type Stops = [Int; tower.car_count]
 
 fn Dispatcher.count_stops(self, panel: Panel) -> Stops {
+  claim every count in result { 0 <= count <= tower.floor_count + panel.calls.size }
+
   var stops = [0; tower.car_count]
   for car, reading in panel.cars { stops[car] = reading.buttons.count(is_lit => is_lit) }
   for call in panel.calls {

@@ -320,6 +320,12 @@ fn set_up_customer(name: Str) -> Customer {
   Customer { people: [owner], leavers: [(spare, spare.new_request("POST", "/logout", ""))] }
 }
 
+fn set_up_practicing_customer(name: Str) -> Customer {
+  customer = set_up_customer(name)
+  expect customer.people[0].post("/practice", nearest_in_disguise).status() == 200
+  customer
+}
+
 const public_routes: List<access_test.Exception> = [
   :shared("GET /building"),
   :shared("GET /nights"),
@@ -329,7 +335,7 @@ const public_routes: List<access_test.Exception> = [
 
 test "each route keeps players apart" with scenarios {
   set_time_limit(5m)
-  access_test.run(with_server, set_up_customer, public_routes)
+  access_test.run(with_server, set_up_practicing_customer, public_routes)
 }
 
 test "no sequence of requests breaks a rule" (seed: request_search.Seed) with scenarios {

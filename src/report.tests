@@ -33,3 +33,24 @@ test "any rulebook gets a full report" (
   expect 3 <= report.unluckiest.lines.size <= 21
   expect report.unluckiest.lines.map(line => line.at.second).is_sorted()
 }
+
+// A day is proved to end without a panic, but the story of one isn't.
+test "a rulebook that changes during the day gets a full report" (
+  morning: rulebook.Pick,
+  afternoon: rulebook.Rules,
+  cars: [rulebook.Posting; 4],
+  minutes: u8,
+) {
+  only_idle = rulebook.Rule { cars: rulebook.CarFilter { status: [:idle] }, pick: morning }
+  change = WallTime { second: 11 * clock.hour + Int(minutes) * clock.minute }
+  periods: List<rulebook.Period> = [
+    rulebook.Period { from: WallTime { second: clock.opening }, rules: [only_idle] },
+    rulebook.Period { from: change, cars, rules: afternoon },
+  ]
+
+  today = workday.draw(minutes)
+  report = make(Rulebook { periods }, today)
+  expect report.by_hour.sum(part => part.waits.passengers) == today.passengers.size
+  expect 3 <= report.unluckiest.lines.size <= 21
+  expect report.unluckiest.lines.map(line => line.at.second).is_sorted()
+}

@@ -6,6 +6,8 @@ import ./tower { Direction, Floor, Landing }
 
 // `given` is the calls that this car has been sent to, oldest first, and `lit` is every call.
 pub fn steer(reading: CarReading, given: [Landing], lit: [Call], parking: Floor?) -> Command {
+  claim car.stays_in_shaft(reading.height, result)
+
   floor = car.floor_at(reading.height) else return :stay  // It ignores commands between floors.
   onward = way_onward(reading, floor, given)
 
