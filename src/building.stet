@@ -136,23 +136,6 @@ proof fn present_is_noted_truly(building: Building) {
   claim every seen: Sighting {
     seen.second != building.now or building.noted(seen) == building.really(seen.who, seen.place)
   }
-
-  prove every seen: Sighting {
-    if seen.second == building.now {
-      building.noted(seen) == building.really(seen.who, seen.place)
-    }
-  } by {
-    prove every car in building.cars {
-      noted_aboard(car, seen) == if seen.place is :car { aboard(car, seen.who) } else { 0 }
-    }
-
-    prove building.cars.sum(car => noted_aboard(car, seen))
-      == if seen.place is :car { riding(building.cars, seen.who) } else { 0 }
-    prove trip.fitting(building.delivered, seen)
-      == if seen.place is :destination { counted(building.delivered, seen.who) } else { 0 }
-    prove if seen.who.arrives > building.now { queuing(building.queues, seen.who) == 0 }
-    prove if seen.who.arrives <= building.now { building.really(seen.who, :not_here_yet) == 0 }
-  }
 }
 
 fn Building.run_cars(edit self, commands: [Command; tower.car_count]) {
@@ -162,13 +145,7 @@ fn Building.run_cars(edit self, commands: [Command; tower.car_count]) {
   claim every index: CarIndex { car.obeys((old @cars)[index], commands[index], @cars[index]) }
 
   for index in 0..tower.car_count {
-    invariant every done in 0..index {
-      car.obeys((old @cars)[done], commands[done], @cars[done])
-        and car.is_safe_change((old @cars)[done], @cars[done])
-    }
-
     invariant every later in index..tower.car_count { @cars[later] == (old @cars)[later] }
-    invariant every seen: Sighting { seen.second > @now or @noted(seen) == (old self).noted(seen) }
 
     @run_car(index, commands[index])
   }

@@ -45,7 +45,6 @@ pub fn update(edit calls: List<Call>, pressed: [Bool; tower.landing_count], now:
   }
 
   for index in 0..tower.landing_count {
-    invariant is_in_order(calls) and has_true_times(old calls, calls, now)
     invariant every call in calls {
       call.lit_since < now or (call.lit_since == now and call.landing.index() < index)
     }

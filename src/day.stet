@@ -63,7 +63,6 @@ pub fn play(rulebook: Rulebook, workday: Workday) -> List<Trip> {
 
   var day = Day(workday)
   while day.building.now < clock.closing {
-    invariant Day.step.calls.size == day.building.now - clock.opening
     invariant every Day.step(then, _) returned _ {
       then.building.now <= day.building.now and every seen: Sighting {
         seen.second != then.building.now

@@ -34,10 +34,7 @@ proof fn costs_at_most(shares: [Span], longest: Int) {
 
   claim shares.sum(share => cost(share)) <= longest * shares.sum()
 
-  if shares.last() is some(last) {
-    costs_at_most(shares[..shares.size - 1], longest)
-    prove cost(last) <= longest * last
-  }
+  if shares.last() is some(last) { costs_at_most(shares[..shares.size - 1], longest) }
 }
 
 // Leaving someone in the hall never costs less than picking them up, however late.

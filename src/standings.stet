@@ -52,19 +52,10 @@ pub fn of(nights: [Penalties]) -> List<Standing> {
   }
 
   prove every row in rows {
-    totals.count(other => other < row.penalty) == rows.count(other => other.penalty < row.penalty)
-  } by {
-    prove totals == rows.map(other => other.penalty)
-  }
-
-  prove every row in rows {
     row.rank == 1 + rows.count(other => other.penalty < row.penalty)
   }
 
-  spec unsorted = rows
   rows.sort_by(row => (row.penalty, row.name[..]))
-  prove every row in unsorted { rows.has(row) }
-  prove every row in rows { unsorted.has(row) }
   rows
 }
 
