@@ -79,7 +79,7 @@ spec fn noted_aboard(car: Car, seen: Sighting) -> Int {
   car.riders.count(rider => seen.fits(rider.passenger, :riding(rider.boarded)))
 }
 
-// If a sighting is of this second, this many passengers really are in that place.
+// How many of this passenger really are in that place now, whatever times have been noted.
 pub spec fn Building.really(self, who: Passenger, place: Place) -> Int {
   match place {
     :not_here_yet => @workday.passengers[@arrived..].count(passenger => passenger == who)

@@ -6,6 +6,7 @@ import ./panel { CarReading, Panel }
 import ./tower { CarIndex, Floor }
 
 pub fn read(building: Building) -> Panel {
+  claim result.now == building.now and result.calls == building.calls
   claim result.cars.size == tower.car_count
   claim every index: CarIndex {
     result.cars[index] == read_car(building.cars[index], building.is_in_service(index))
@@ -41,6 +42,7 @@ spec fn is_pressed(car: Car, floor: Floor) -> Bool {
 
 // Two buildings give the same panel if their buttons and sensors agree. So it can't depend on how
 // long a queue is, where those in it are going, who is yet to come or when a repair is due.
+// `Building.tick` claims what the calls themselves depend on.
 pub proof fn nothing_else_shows(a: Building, b: Building) {
   require a.now == b.now and a.calls == b.calls
   require every index: CarIndex {
