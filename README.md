@@ -73,19 +73,53 @@ rules stand in for theirs.
 ## What's proved, and what isn't
 
 Proved, for every rulebook and workday:
-- No car holds more than 12 people, or moves unless its doors are closed. People get in and out only
-  through open doors, at their own floors.
-- The dispatcher is shown a panel that depends only on the time, the lit buttons, and each car's
-  position, direction, load and whether it's in service. When a hall button lights is only tested.
-- A day ends with each passenger counted exactly once, as delivered, riding or waiting, and a
-  report's totals add up to the day's crowd. Anyone left in a hall is charged a wait until closing,
-  which never costs less than picking them up.
-- A penalty is the sum of the squared waits, so lengthening a long wait to shorten a short one always
-  costs more. A lower penalty gets a better rank. Adding up the nights is only tested.
+- **Cars.** No car holds more than 12 people. From one second to the next, a car moves only with its
+  doors closed, and people get in and out only through open doors, at their own floors.
+- **Buttons and sensors.** Each second the dispatcher is given the player's rules and a panel, and
+  the cars that are at a floor with their doors closed do as it says. The panel depends only on the
+  time, the lit buttons, and each car's position, direction, load and whether it's in service. A hall
+  button is lit exactly when someone is waiting there with no car to get into. It shows the second
+  when it lit, and calls are listed oldest first, and then by floor and direction. That a car is out
+  of service just while its repair lasts is only tested.
+- **Waits.** The day is played to closing, without a panic. It ends with each passenger counted
+  exactly once, as delivered, riding or waiting. At every second after opening, each was really in
+  the hall, in a car or at their floor just when their trip's times say so. A wait runs from reaching
+  the hall to stepping in, or to closing, so ignoring someone never makes their wait cost less.
+- **Reports.** A report's counts, penalty, score and longest wait are those of all of that day's
+  trips, and each floor's row has the passengers, those left waiting and the penalty for that floor.
+  The story's wait is the longest. A penalty is the sum of the squared waits, so one wait costs more
+  than the same time spread over several people.
 
-Checked on every change to the stored data: only a player changes their own rules, nobody submits
-rules for a workday that's been drawn, and no night, result or report is ever rewritten.
+Proved of the league:
+- **Results and standings.** A finished night lists every entry. The standings count the latest
+  finished nights, up to their limit of seven, and have one row for each player who was entered in
+  any. Its penalty is the sum of theirs, with the house's for each night that they missed. Both
+  tables are in order, and a rank is one more than the number with a lower penalty.
+- **Turns.** A night's seed is drawn at random as the night is saved. A turn plays that seed with the
+  player's newest rulebook that was in time, and the result that's published is the one in their
+  report. That the draw enters every player, and that each turn is run, is only tested.
+- **Stored data,** for every route and job, and also checked on every change. Only a player changes
+  their own rules, and nobody submits rules for a workday that's been drawn. Nights are drawn in
+  order, entries are made only at the draw, and no night, result or report is ever rewritten. A
+  result, its report and the rules that played it are removed only for their own player, and leaving
+  erases all of a player's rows and nobody else's.
+- **Privacy.** Nothing that the five GET routes on stored data return, or refuse with, depends on
+  another player's rulebooks or reports. Practice doesn't touch the store, and a stored seed is read
+  only to play a turn. This doesn't cover timing, the replies to writes, or a new route until it's
+  added to src/privacy.stet.
 
-Only tested: that rules, zones and parking do what this page says, that riders are never carried the
-wrong way, the crowds, the stories and the other figures in a report, that everyone plays the same
-workday whatever crashes at midnight, and that nobody else sees your rules or reports.
+The proofs about the league take the server library's word for its tables, jobs and sign-in. They
+are about the functions that make each reply, and not the lines that pass it to a route or write it
+as JSON. Apart from playing a day, they say nothing about a call that panics.
+
+Only tested:
+- That rules, zones and parking do what this page says, that people board in the order they came,
+  and that riders are never carried the wrong way.
+- The crowds, the stories, the other figures in a report, and the scores in the standings.
+- That a submitted rulebook is saved under the right date, and that the server agrees with a plain
+  model of the league through leaving, outages and power cuts.
+- That everyone plays the same workday, with the rules that they had in time, whatever fails at
+  midnight. Every single fault that the simulator offers there is tried with a stand-in for the
+  workday, and about a tenth of them with real workdays.
+- That over HTTP nobody else can tell what your rules, your report or your practice days were, and
+  that a night's pages don't contain its seed.
