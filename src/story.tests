@@ -55,6 +55,17 @@ test "someone whose car has other stops to make first" {
   ]
 }
 
+test "someone who comes when a car is already on its way" {
+  // Car A is sent while it's empty, as the rule demands, and then takes in three at the lobby.
+  first = Passenger { person: 3, arrives: nine + 1, from: 6, to: 0 }
+  second = Passenger { ..first, person: 4, arrives: nine + 15 }
+  rules = `{"cars":{"load_at_most":0},"pick":"nearest"}`
+  expect last_story(rules, group(3, nine, 0, 2) + [first, second])[..2] == [
+    "09:00:15 Elif came to the elevators at floor 6, behind 1 person, heading for the lobby.",
+    "09:00:15 Rule 1 of the 07:00:00 period had already sent car A, now at floor 2 with 3 aboard.",
+  ]
+}
+
 test "someone who's ignored all day" {
   repair = Repair { car: 2, from: 10 * clock.hour, until: 11 * clock.hour }
   expect last_story("", group(1, nine, 5, 0), repair) == [
