@@ -1,7 +1,7 @@
 import ./car
 import ./clock { WallTime }
 import ./rulebook { CallFilter, Floors, Period, Pick, Posting, Rule }
-import ./tower { Floor }
+import ./rushes { Group, rush }
 import ./workday { Repair }
 
 const no_repair = Repair { car: 0, from: clock.opening, until: clock.opening }
@@ -59,30 +59,6 @@ test "a car that's taken out delivers its riders, and its zone waits for it to c
     :delivered(9 * clock.hour + 3, 9 * clock.hour + 41),
     :delivered(10 * clock.hour + 3, 10 * clock.hour + 41),
   ]
-}
-
-// A group that turns up together in the day's first minutes.
-data Group { after: u8, size: u8, from: Floor, to: Floor }
-
-fn rush(groups: [Group]) -> Workday {
-  var passengers = List<Passenger>()
-  for group in groups.sorted_by(group => group.after) {
-    if group.from == group.to { continue }
-    for _ in 0..1 + group.size % 20 {
-      arrives = clock.opening + Int(group.after)
-      passengers.push(Passenger {
-        person: passengers.size,
-        arrives,
-        from: group.from,
-        to: group.to,
-      })
-    }
-  }
-
-  Workday {
-    passengers,
-    repair: Repair { car: 1, from: clock.opening + 40, until: clock.opening + 200 },
-  }
 }
 
 // This watches from outside, as an inspector would, and uses none of the building's bookkeeping.

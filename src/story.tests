@@ -1,3 +1,5 @@
+import ./rulebook { CarFilter, Period, Posting, Rule, Rules }
+import ./rushes { Group, rush }
 import ./workday { Repair }
 
 const nine = 9 * clock.hour
@@ -92,4 +94,116 @@ test "a long story keeps its start and its end" {
   expect told.size == 21 and told[13] == "13" and told[15] == "94" and told[20] == "99"
   expect told[14] == "It went on like this, for 80 more lines."
   expect abridged(lines[..21]) == lines[..21]
+}
+
+// Whether a line says what happened in the second between `before` and `after`. A new kind of line
+// is taken for false until it's added here.
+fn is_true(text: Str, who: Passenger, book: Rulebook, before: Day, after: Day) -> Bool {
+  (landing, now) = (who.landing(), before.building.now)
+  (had, has) = (before.dispatcher.assignment(landing), after.dispatcher.assignment(landing))
+  is_lit = before.building.calls.any(call => call.landing == landing)
+  names_rule = names(text, has, book, after)
+  if text.contains("came to the elevators") { return now == who.arrives }
+  if text.contains("went on like this") { return true }
+  if text.contains("no rule") { return is_lit and has is none }
+
+  index = named_car(text) else return is_alighting(text, who, before, after)
+  (was, now_is) = (before.building.cars[index], after.building.cars[index])
+  shows_load = text.ends_with(" with {wording.load(was.riders.size)}.")
+    or (was.is_full() and text.ends_with(" with no room."))
+  shows_car = shows_load and text.contains(wording.floor(was.height / car.seconds_per_floor))
+  is_here = was.floor() == who.from
+  repair = before.building.workday.repair
+
+  if text.contains("had already sent") {
+    is_lit and had?.car == index and names(text, had, book, before) and shows_car
+  } else if text.contains("period sent") {
+    had?.car != index and has?.car == index and names_rule and shows_car
+  } else if text.contains("took over") {
+    had != has and had?.car == index and has?.car == index and names_rule
+  } else if text.contains("gave the call back") {
+    had?.car == index and has?.car != index and was.is_full()
+  } else if text.contains("other stop") {
+    had?.car == index and has?.car != index
+  } else if text.contains("came and filled up") {
+    is_here and not was.is_full() and now_is.is_full() and not carries(now_is, who)
+  } else if text.contains("went {landing.direction.name} past") {
+    is_here and now_is.floor() is none and now_is.heading == landing.direction and shows_load
+  } else if text.contains("stepped into") {
+    not carries(was, who) and carries(now_is, who)
+  } else if text.contains("was out for repairs") {
+    repair.takes_out(index, now)
+  } else if text.contains("was taken out") {
+    (repair.car, repair.from) == (index, now)
+  } else {
+    text.contains("came back") and (repair.car, repair.until) == (index, now)
+  }
+}
+
+fn names(text: Str, assignment: Assignment?, book: Rulebook, day: Day) -> Bool {
+  assignment is some(held)
+    and text.starts_with("Rule {held.rule + 1} of the {book.periods[day.dispatcher.period].from} ")
+}
+
+fn named_car(text: Str) -> CarIndex? {
+  for index in 0..tower.car_count {
+    if text.contains("ar {wording.car(index)}") { return index }
+  }
+
+  none
+}
+
+fn carries(one: Car, who: Passenger) -> Bool { one.riders.any(rider => rider.passenger == who) }
+
+fn is_alighting(text: Str, who: Passenger, before: Day, after: Day) -> Bool {
+  text.contains("got out at {wording.floor(who.to)}")
+    and before.building.cars.any(one => carries(one, who))
+    and not after.building.cars.any(one => carries(one, who))
+}
+
+// Returns the lines of a delivered passenger's story that a replay of the day doesn't bear out.
+fn false_lines(trip: Trip, book: Rulebook, today: Workday) -> List<Text> {
+  var day = Day(today), found = List<Text>()
+  for line in tell(trip, book, today).lines {
+    while day.building.now < line.at.second { day.step(book) }
+    var next = copy day
+    next.step(book)
+    if not is_true(line.text, trip.passenger, book, day, next) {
+      found.push("{line.at} {line.text}")
+    }
+  }
+
+  found
+}
+
+test "every line of a story happened, in the second that it gives" (
+  groups: List<Group>,
+  early: Rules,
+  late: Rules,
+  cars: [Posting; 4],
+  change: u8,
+) {
+  catch_all = Rule { cars: CarFilter { in_zone: false }, pick: :nearest }
+  book = Rulebook {
+    periods: [
+      Period { from: WallTime { second: clock.opening }, rules: early },
+      Period {
+        from: WallTime { second: clock.opening + 1 + Int(change) },
+        cars,
+        rules: late.first_items(15) + [catch_all],
+      },
+    ],
+  }
+
+  // Each group has a straggler, who finds the button lit or just answered.
+  first = groups.first_items(8)
+  today = rush(first + first.map(one => Group { ..one, after: one.after +% 7, size: 0 }))
+  for trip in day.play(book, today) { expect false_lines(trip, book, today) == [] }
+}
+
+test "the stories of a real workday's longest waits are true" {
+  today = workday.draw(1)
+  for trip in day.play(rulebook.house, today).sorted_by(trip => -trip.wait()).first_items(10) {
+    expect false_lines(trip, rulebook.house, today) == []
+  }
 }
