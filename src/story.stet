@@ -6,7 +6,7 @@ import ./day { Day }
 import ./dispatch { Assignment }
 import ./passenger { Passenger }
 import ./rulebook { Rulebook }
-import ./tower { CarIndex, Floor }
+import ./tower { CarIndex, Floor, Landing }
 import ./trip { Trip }
 import ./wording
 import ./workday { Workday }
@@ -28,7 +28,7 @@ pub fn tell(trip: Trip, rulebook: Rulebook, workday: Workday) -> Story {
   while replay.building.place_in_queue(passenger) is none { replay.step(rulebook) }
 
   var teller = Teller { passenger, name: wording.first_name(passenger.person) }
-  teller.tell_arrival(replay)
+  teller.tell_arrival(replay, rulebook)
   while replay.building.place_in_queue(passenger) is not none
       and replay.building.now < clock.closing {
     teller.watch_a_second(edit replay, rulebook)
@@ -51,7 +51,7 @@ type Teller {
   passenger: Passenger,
   name: Text,
   answer: Answer = :button_dark,
-  stops_on_the_way: Size = 0,  // Those that the car has made since it was sent.
+  stops_on_the_way: Size = 0,  // Those that their car has made while they've waited for it.
   has_just_come: [Bool; tower.car_count] = [false; tower.car_count],
   lines: List<Line> = [],
 }
@@ -60,7 +60,7 @@ fn Teller.say(edit self, second: Second, take text: Text) {
   @lines.push(Line { at: WallTime { second }, text })
 }
 
-fn Teller.tell_arrival(edit self, replay: Day) {
+fn Teller.tell_arrival(edit self, replay: Day, rulebook: Rulebook) {
   ahead = replay.building.place_in_queue(@passenger) else panic("they've just arrived")
   company = if ahead == 0 { "" } else { ", behind {ahead.with_noun("person", "people")}" }
   (from, to) = (wording.floor(@passenger.from), wording.floor(@passenger.to))
@@ -71,12 +71,34 @@ fn Teller.tell_arrival(edit self, replay: Day) {
       @say(@passenger.arrives, "Car {wording.car(car)} was out for repairs.")
     }
   }
+
+  // Someone ahead of them may have been given a car before this story starts.
+  landing = @passenger.landing()
+  if is_lit(replay, landing) and replay.dispatcher.assignment(landing) is some(held) {
+    rule = "Rule {held.rule + 1} of the {period_start(replay, rulebook)} period"
+    sent = "car {wording.car(held.car)}, now at {whereabouts(replay.building.cars[held.car])}"
+    @say(@passenger.arrives, "{rule} had already sent {sent}.")
+    @answer = :sent(held)
+  }
+}
+
+fn is_lit(replay: Day, landing: Landing) -> Bool {
+  replay.building.calls.any(call => call.landing == landing)
+}
+
+// When the period that the dispatcher last went by began.
+fn period_start(replay: Day, rulebook: Rulebook) -> WallTime {
+  rulebook.periods[replay.dispatcher.period].from
+}
+
+fn whereabouts(one: Car) -> Text {
+  "{wording.floor(one.height / car.seconds_per_floor)} with {wording.load(one.riders.size)}"
 }
 
 fn Teller.watch_a_second(edit self, edit replay: Day, rulebook: Rulebook) {
   landing = @passenger.landing()
   (now, cars) = (replay.building.now, replay.building.cars)
-  was_lit = replay.building.calls.any(call => call.landing == landing)
+  was_lit = is_lit(replay, landing)
   replay.step(rulebook)
 
   answer: Answer = match replay.dispatcher.assignment(landing) {
@@ -85,7 +107,7 @@ fn Teller.watch_a_second(edit self, edit replay: Day, rulebook: Rulebook) {
   }
 
   if answer != @answer {
-    @tell_answer(now, answer, cars, rulebook.periods[replay.dispatcher.period].from)
+    @tell_answer(now, answer, cars, period_start(replay, rulebook))
     @answer = answer
   }
 
@@ -124,8 +146,7 @@ fn Teller.tell_answer(edit self, now: Second, answer: Answer, cars: [Car], perio
     :button_dark => {}
     :no_car => @say(now, "The button was lit, but no rule of the {period} period sent a car.")
     :sent(Assignment { car: index, rule }) => {
-      near = wording.floor(cars[index].height / car.seconds_per_floor)
-      sent = "car {wording.car(index)}, from {near} with {wording.load(cars[index].riders.size)}"
+      sent = "car {wording.car(index)}, from {whereabouts(cars[index])}"
       @say(now, "Rule {rule + 1} of the {period} period sent {sent}.")
     }
   }
