@@ -310,6 +310,24 @@ test "setting the clock back doesn't reopen a night" with scenarios {
   })
 }
 
+test "rules that were sent while the clock was ahead stay replaced"
+    with scenarios, Referee = QuickDays {} {
+  scenarios.run(main, autostart: false, () => {
+    move_clock(day * 2)
+    start([])
+    ann = enter("ann", nearest)
+    move_clock(day * -2)
+
+    saved = ann.put("/rulebook", emptiest)
+    expect saved.text_at("plays_from") == "2027-03-01" and ann.get("/rulebook").body == saved.body
+    wait(10s)
+    for date in 1..=4 {
+      pass_night()
+      expect ann.get("/nights/2027-03-0{date}/report").contains("emptiest")
+    }
+  })
+}
+
 fn set_up_customer(name: Str) -> Customer {
   titled = nearest.replace(`"periods"`, `"title":"rules of NAME","periods"`).replace("NAME", name)
   (owner, spare) = (enter(name, titled), log_in(name))
