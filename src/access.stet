@@ -54,7 +54,7 @@ pub fn rulebook_for(state: State, player: Str, date: Date) -> Rulebook? {
 }
 
 // Of the player's rulebooks that were in time for this workday, the one from `since` is the newest.
-spec fn is_in_force(state: State, player: Str, since: Date, date: Date) -> Bool {
+pub spec fn is_in_force(state: State, player: Str, since: Date, date: Date) -> Bool {
   state.rulebooks.row((player, since)) is not none and since <= date and every later: Date {
     not (since < later <= date) or state.rulebooks.row((player, later)) is none
   }

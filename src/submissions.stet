@@ -19,15 +19,43 @@ pub data Submission is Json { plays_from: Date, rulebook: Rulebook }
 
 fn submit(caller: SignedIn<Text>, request: Request, rulebook: Rulebook) -> Response {
   database.write(request, caller, (state, tx) => {
-    plays_from = first_open_workday(state, tx.now)
-    state.rulebooks.put((tx.user_id, plays_from), Private(tx.user_id, rulebook))
+    plays_from = replace_rules(edit state, tx.user_id, rulebook, time.date(tx.now))
     http.json_of(200, Submission { plays_from, rulebook })
   })
 }
 
+// Returns the first workday that the new rules play.
+fn replace_rules(edit state: State, player: Str, rulebook: Rulebook, today: Date) -> Date {
+  // They're in time for every workday from today on that hasn't been drawn, and for no other.
+  claim every date: Date {
+    (date >= result) == (date >= today and not state.is_closed(date))
+  }
+
+  // They play all of those, whatever was sent before and however the clock stood then.
+  claim every date: Date {
+    date < result or access.rulebook_for(state, player, date) == rulebook
+  }
+
+  claim every date: Date {
+    date >= result
+      or state.rulebooks.row((player, date)) == (old state).rulebooks.row((player, date))
+  }
+
+  plays_from = first_open_workday(state, today)
+  state.rulebooks.put((player, plays_from), Private(player, rulebook))
+  prove every date: Date {
+    date < plays_from or access.is_in_force(state, player, plays_from, date)
+  }
+
+  plays_from
+}
+
 // That's today, unless the clock has been set back past a draw.
-fn first_open_workday(state: State, now: Moment) -> Date {
-  today = time.date(now)
+fn first_open_workday(state: State, today: Date) -> Date {
+  claim every date: Date {
+    (date >= result) == (date >= today and not state.is_closed(date))
+  }
+
   last = state.last_night() else return today
   if last < today { today } else { last.plus_days(1) else panic("the calendar has run out") }
 }
