@@ -42,12 +42,35 @@ fn replace_rules(edit state: State, player: Str, rulebook: Rulebook, today: Date
   }
 
   plays_from = first_open_workday(state, today)
+  withdraw_rules_after(edit state, player, plays_from)
   state.rulebooks.put((player, plays_from), Private(player, rulebook))
   prove every date: Date {
     date < plays_from or access.is_in_force(state, player, plays_from, date)
   }
 
   plays_from
+}
+
+// If the clock has been set back, rules that were sent earlier can have a later date.
+fn withdraw_rules_after(edit state: State, player: Str, date: Date) {
+  claim every key: (Text, Date) {
+    state.rulebooks.row(key)
+      == if key.0 == player and key.1 > date { none } else { (old state).rulebooks.row(key) }
+  }
+
+  keys = state.rulebooks.keys_in(:under(player))
+  for done, key in keys {
+    invariant every other: (Text, Date) {
+      state.rulebooks.row(other)
+        == if keys[..done].has(other) and other.1 > date {
+          none
+        } else {
+          (old state).rulebooks.row(other)
+        }
+    }
+
+    if key.1 > date { state.rulebooks.remove(key) }
+  }
 }
 
 // That's today, unless the clock has been set back past a draw.
