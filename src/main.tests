@@ -51,6 +51,20 @@ test "the newest rulebook is kept, and survives a crash" with scenarios {
   })
 }
 
+test "a player can't make the server keep a reply for each submission" with scenarios {
+  with_server(() => {
+    ann = enter("ann", emptiest)
+    wait(10s)
+    rows = stored_rows().size
+    for attempt in 0..20 {
+      keyed = ann.with_header("idempotency-key", "attempt-{attempt}")
+      expect keyed.put("/rulebook", nearest).status() == 200
+    }
+
+    expect stored_rows().size == rows
+  })
+}
+
 test "a rule that asks about what no sensor shows is refused, and the old rules stay"
     with scenarios {
   with_server(() => {
