@@ -29,8 +29,13 @@ claim never uses private_rows.read_as except [
 // A night's seed is read only to play a turn.
 claim never uses state.Night.secret_seed except [nightly.rules_and_seed]
 
-// Every player adds work and a report to each night, so their number has a limit.
-const store_options = saved_state.Options { members: members.Options { max_members: 1_000 } }
+const store_options = saved_state.Options {
+  // Every player adds work and a report to each night, so their number has a limit.
+  members: members.Options { max_members: 1_000 },
+
+  // Every write here is safe to repeat, and keeping their replies would let one player fill memory.
+  idempotency_key_ttl: 0s,
+}
 
 fn add_routes(edit router: http.Router<Text>) {
   accounts.add_routes(edit router)
