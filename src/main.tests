@@ -188,6 +188,22 @@ test "a night that ignored everyone stays in the standings for seven nights" wit
   })
 }
 
+test "every player of a full league is entered and played" with scenarios, Referee = QuickDays {} {
+  set_time_limit(5m)
+  with_server(() => {
+    for number in 0..1000 {
+      if number == 500 { wait(1h, jumps: 1) }  // One address may sign up only 600 at once.
+      _ = enter("player{number}", nearest)
+    }
+
+    expect anonymous().post("/join", "name=late&password=mind+the+doors", :form).status() == 507
+    pass_night()
+    wait(10m)
+    expect anonymous().get("/nights/2027-03-01").int_at("results.size") == 1000
+    expect anonymous().get("/standings").int_at("standings.size") == 1000
+  })
+}
+
 fn check_leaving_at_midnight() {
   with_server(() => {
     (ann, _) = (enter("ann", nearest), enter("bo", nearest))
