@@ -95,6 +95,8 @@ Proved of the league:
   finished nights, up to their limit of seven, and have one row for each player who was entered in
   any. Its penalty is the sum of theirs, with the house's for each night that they missed. Both
   tables are in order, and a rank is one more than the number with a lower penalty.
+- **Submissions.** Rules are in time for every workday from today on that hasn't been drawn. They
+  replace their player's others on all of those days, and on no earlier one.
 - **Turns.** A night's seed is drawn at random as the night is saved. A turn plays that seed with the
   player's newest rulebook that was in time, and the result that's published is the one in their
   report. That the draw enters every player, and that each turn is run, is only tested.
@@ -115,9 +117,10 @@ as JSON. Apart from playing a day, they say nothing about a call that panics.
 Only tested:
 - That rules, zones and parking do what this page says, that people board in the order they came,
   and that riders are never carried the wrong way.
-- The crowds, the stories, the other figures in a report, and the scores in the standings.
-- That a submitted rulebook is saved under the right date, and that the server agrees with a plain
-  model of the league through leaving, outages and power cuts.
+- The crowds, the other figures in a report, and the scores in the standings.
+- That a story is told without a panic, and that its lines happened when it says.
+- That "today" for a submission is the server's date, that `GET /rulebook` shows the newest rules,
+  and that the server agrees with a plain model of the league through leaving, outages and power cuts.
 - That everyone plays the same workday, with the rules that they had in time, whatever fails at
   midnight. Every single fault that the simulator offers there is tried with a stand-in for the
   workday, and about a tenth of them with real workdays.

@@ -56,7 +56,8 @@ fn main() {
   host = settings.host("HOST") else "127.0.0.1"
   port = settings.port("PORT") else 8080
 
-  http_config = http.Config { max_body: 262_144 }  // The largest rulebook fits, even indented.
+  // The largest rulebook fits, even indented by two spaces.
+  http_config = http.Config { max_body: 262_144 }
 
   // Check the settings first, since opening the data may upgrade it, and that can't be undone.
   http_config.validate(host)
