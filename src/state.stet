@@ -56,7 +56,11 @@ pub fn State.last_night(self) -> Date? {
 }
 
 // A workday is closed to new rules once it, or a later one, has been drawn.
-pub fn State.is_closed(self, date: Date) -> Bool { @last_night() is some(last) and date <= last }
+pub fn State.is_closed(self, date: Date) -> Bool {
+  claim result == any drawn: Date { drawn >= date and @nights.row(drawn) is not none }
+
+  @last_night() is some(last) and date <= last
+}
 
 pub fn State.is_finished(self, date: Date) -> Bool {
   claim result == every player: Text {
