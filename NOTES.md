@@ -2,11 +2,6 @@
 
 ## Open questions
 The spec is a short brief, so these were decided without asking.
-- **Does a zone limit where a rider may go?** Here it doesn't. It only says which calls a car is
-  offered, since an up or down button can't tell a dispatcher where anyone is going.
-- **Does time in a car count against a player?** Here it's reported, but only waits are scored. No
-  rule can turn a car around while someone is in it.
-- **When is night?** Midnight UTC, on every day of the week.
 - **Who may join?** Anyone who can reach the service. So one stranger can take all 1,000 places within
   an hour, and nobody can remove them. Thirty accounts that practice slow rules can make a night take
   minutes. The alternative is an invitation, and an organizer who can remove members.
@@ -14,15 +9,6 @@ The spec is a short brief, so these were decided without asking.
   name: leaving erases their results, and the house rules then stand in for them. So someone who
   ignored a floor can be first the next day. The alternatives are to keep a leaver's results and name
   for seven nights, or to rank only those who have played all of the nights that count.
-- **How long are reports and old rules kept?** Until their player leaves, and in memory. A full league
-  adds about 4 MB a night, and 45 MB more if everyone sends the largest rulebook every day. The
-  alternatives are to drop old reports, or to keep them on disk.
-- **What if the server's clock jumps far ahead?** A night is drawn for that date within seconds, and
-  can't be undone. Once the clock is put right, no night is played until that date, unless a backup
-  is restored. The alternative is to have an organizer confirm a draw that follows a long gap.
-- **What if one player's turn can never be played?** Only a bug could cause that. It's retried for
-  ever, and that night has no results for anyone meanwhile. The alternative is to let the house rules
-  stand in after some hours.
 
 ## What must always hold
 1. No car carries more people than its capacity.
@@ -36,13 +22,19 @@ The spec is a short brief, so these were decided without asking.
 7. Nobody else can read or change my rules or my reports.
 
 ## Other rules
+- A zone says which calls a car is offered, and doesn't limit riders.
+- Only waits are scored. Time in a car is reported, but costs nothing.
+- Night is midnight UTC, on every day.
+- There is no organizer's account, and only a member can remove themselves.
+- Reports and old rules are kept until their player leaves.
+- A clock that jumps far ahead draws a night there, and none is played again until that date.
+- A night waits for every player's turn, however long that takes. Until then it has no results, and
+  isn't in the standings. A report that isn't ready gets 409.
 - A workday is drawn at the midnight that ends its date, from a seed that nobody is shown. Rules that
   are submitted during that date, by the server's clock, play it unless it's already been drawn.
   They replace any that were sent for a later date while the clock was ahead.
 - After an outage, only the latest workday is played, and the others are skipped for everyone. If
   the clock is set back, no night is played until it passes the last one again.
-- A night has no results, and isn't in the standings, until every player's turn has been played. A
-  report that isn't ready gets 409.
 - Equal penalties share a rank. Between two equally good cars, a rule sends the nearer, and then the
   first by letter. Of two equally unlucky passengers, the story is of the one who came first.
 - A car's stops are its lit buttons plus the calls that it's been given, even two at one floor.

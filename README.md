@@ -30,6 +30,16 @@ It listens on `HOST`:`PORT` (127.0.0.1:8080), and keeps its data in the folder `
 | `GET /nights/2027-03-01/report` | a player | Their waits by hour and by floor, and their unluckiest passenger's story |
 | `GET /standings` | anyone | The league table |
 
+If you run the service:
+- **Its memory grows every night.** Reports and old rules are kept, in memory, until their player
+  leaves. A full league of 1,000 adds about 4 MB a night, or 1.5 GB a year, and up to 45 MB a night
+  more if everyone sends the largest rulebook every day. Once memory is full, joining and submitting
+  get 507.
+- **Keep its clock right, even before the first start.** Night is midnight UTC, on every day. If the
+  clock jumps far ahead, a night is drawn there within seconds, and can't be undone. After the clock
+  is put right, none is played again until that date, unless you restore a backup from before the
+  jump.
+
 ## Writing rules
 
 The tower has a lobby (floor 0), a cafeteria on floor 8, offices up to floor 15, and four cars, A to
