@@ -110,3 +110,39 @@ pub fn house_score(nights: [Penalties]) -> Seconds? {
   if nights.is_empty() { return none }
   score.in_seconds(nights.sum(night => night.house), nights.sum(night => night.passengers))
 }
+
+// Leaving and joining again, under any name, never gives a better rank than staying would have.
+// `stayed` and `rejoined` are the nights that count, one way and the other.
+pub proof fn rejoining_never_pays(
+  stayed: [Penalties],
+  rejoined: [Penalties],
+  me: Player,
+  new_me: Player,
+) {
+  require rejoined.size == stayed.size
+  require every i in 0..stayed.size { differs_by_rejoining(stayed[i], rejoined[i], me, new_me) }
+
+  claim every kept in of(stayed) {
+    every fresh in of(rejoined) {
+      if is_true_of(kept, me, stayed) and is_true_of(fresh, new_me, rejoined) {
+        fresh.rank >= kept.rank
+      }
+    }
+  }
+}
+
+// With the same rules, my new account either missed this night or fared as my old one would have.
+// Nobody else's result is affected. My old rows may or may not have been erased yet.
+spec fn differs_by_rejoining(
+  stayed: Penalties,
+  rejoined: Penalties,
+  me: Player,
+  new_me: Player,
+) -> Bool {
+  rejoined.house == stayed.house
+    and not stayed.players.has(new_me)
+    and (not rejoined.players.has(new_me) or rejoined.players.get(new_me) == stayed.players.get(me))
+    and every other: Player {
+      other == me or other == new_me or rejoined.players.get(other) == stayed.players.get(other)
+    }
+}
