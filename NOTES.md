@@ -5,10 +5,6 @@ The spec is a short brief, so these were decided without asking.
 - **Who may join?** Anyone who can reach the service. So one stranger can take all 1,000 places within
   an hour, and nobody can remove them. Thirty accounts that practice slow rules can make a night take
   minutes. The alternative is an invitation, and an organizer who can remove members.
-- **May a player shed a bad night by leaving and joining again?** Here they may, even under the same
-  name: leaving erases their results, and the house rules then stand in for them. So someone who
-  ignored a floor can be first the next day. The alternatives are to keep a leaver's results and name
-  for seven nights, or to rank only those who have played all of the nights that count.
 
 ## What must always hold
 1. No car carries more people than its capacity.
@@ -20,6 +16,8 @@ The spec is a short brief, so these were decided without asking.
 6. We all play the same workday, once, with the rules that we had submitted before it was drawn.
    A result never changes afterward, though a rank can when someone leaves.
 7. Nobody else can read or change my rules or my reports.
+8. With the same rules, leaving and joining again never gives me a better rank in the standings than
+   staying would have.
 
 ## Other rules
 - A zone says which calls a car is offered, and doesn't limit riders.
@@ -35,8 +33,8 @@ The spec is a short brief, so these were decided without asking.
   They replace any that were sent for a later date while the clock was ahead.
 - After an outage, only the latest workday is played, and the others are skipped for everyone. If
   the clock is set back, no night is played until it passes the last one again.
-- Equal penalties share a rank. Between two equally good cars, a rule sends the nearer, and then the
-  first by letter. Of two equally unlucky passengers, the story is of the one who came first.
+- Between two equally good cars, a rule sends the nearer, and then the first by letter. Of two
+  equally unlucky passengers, the story is of the one who came first.
 - A car's stops are its lit buttons plus the calls that it's been given, even two at one floor.
 - A passenger waits from reaching the hall until stepping into a car. Someone who's left behind
   presses the button again, which restarts `lit_for_at_least`, but not their wait.

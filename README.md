@@ -77,8 +77,14 @@ costs as much as sixteen of thirty seconds. Someone who's never picked up waits 
 `score` is the same thing in seconds: the root of the penalty per passenger. Lower is better, and the
 house rules score about 25.
 
-The standings add up the last seven finished nights. On a night before a player entered, the house
-rules stand in for theirs.
+A night's results go by penalty alone. The standings add up the last seven finished nights, and on a
+night that a player missed, the house rules stand in for theirs. There, whoever played more of those
+nights ranks higher, and among those who played equally many, the lower penalty does. In both tables,
+players who are level share a rank, and are listed by name.
+
+**So a newcomer can need seven nights to reach the top,** however good their rules. Leaving erases a
+player's results, and the service can't tell a newcomer from someone who has come back. If a missed
+night cost nothing, anyone could wipe a bad one by leaving and joining again.
 
 ## What's proved, and what isn't
 
@@ -104,7 +110,12 @@ Proved of the league:
 - **Results and standings.** A finished night lists every entry. The standings count the latest
   finished nights, up to their limit of seven, and have one row for each player who was entered in
   any. Its penalty is the sum of theirs, with the house's for each night that they missed. Both
-  tables are in order, and a rank is one more than the number with a lower penalty.
+  tables are in order of rank, which is one more than the number of players ahead: by penalty on a
+  night, and by nights played and then penalty in the standings. Ties in the standings are by name.
+- **Coming back.** Over the same nights, a player who leaves and joins again, under any name, never
+  ranks better in the standings than by staying. That takes it as given that on each night the new
+  account either didn't play or scored what the old one would have, and that nobody else's result
+  differs. That the server's nights are like that is only tested.
 - **Submissions.** Rules are in time for every workday from today on that hasn't been drawn. They
   replace their player's others on all of those days, and on no earlier one.
 - **Turns.** A night's seed is drawn at random as the night is saved. A turn plays that seed with the

@@ -551,10 +551,17 @@ fn ModelNight.penalty(self, who: Who) -> Int {
   seconds * seconds
 }
 
-// Returns a table's lines, for these players and their penalties.
-fn ranked(penalties: [(Who, Int)]) -> List<Text> {
-  penalties.sorted_by(((who, penalty)) => (penalty, Int(who))).map(((who, penalty)) => {
-    "{1 + penalties.count(other => other.1 < penalty)} {who.name} {penalty}"
+// Returns a table's lines, for everyone who played on any of these nights. On a single night, they
+// have all missed none, so only their penalties count.
+fn ranked(nights: [ModelNight]) -> List<Text> {
+  listed = Who.all.filter(who => nights.any(night => night.picks.has(who)))
+  rows = listed.map(who => {
+    missed = nights.count(night => not night.picks.has(who))
+    (who, (missed, nights.sum(night => night.penalty(who))))
+  })
+
+  rows.sorted_by(((who, record)) => (record, Int(who))).map(((who, record)) => {
+    "{1 + rows.count(other => other.1 < record)} {who.name} {record.1}"
   })
 }
 
@@ -562,7 +569,7 @@ fn expect_league(nights: [ModelNight], clients: Map<Who, TestClient>) {
   expect anonymous().get("/nights?limit=200").int_at("nights.size") == nights.size
   for night in nights {
     expect shown(anonymous().get("/nights/{night.date}"), "results", "waits.penalty")
-      == ranked(night.picks.keys().map(who => (who, night.penalty(who))))
+      == ranked([night])
 
     for who, client in clients {
       report = client.get("/nights/{night.date}/report")
@@ -575,10 +582,8 @@ fn expect_league(nights: [ModelNight], clients: Map<Who, TestClient>) {
     }
   }
 
-  counted = nights.last_items(7)
-  listed = Who.all.filter(who => counted.any(night => night.picks.has(who)))
   expect shown(anonymous().get("/standings"), "standings", "penalty")
-    == ranked(listed.map(who => (who, counted.sum(night => night.penalty(who)))))
+    == ranked(nights.last_items(7))
 }
 
 fn today() -> Date { time.date(Moment.from_ms(checkpoint().at)) }

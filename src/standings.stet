@@ -18,11 +18,24 @@ pub data Standing is Json {
   score: Seconds,
 }
 
-// On a night that a player missed, the house rules stand in for theirs.
-fn total(player: Player, nights: [Penalties]) -> Int {
-  claim result == charged(player, nights)
+// What a player is ranked by.
+data Tally { nights_played: Int, penalty: Int }
 
-  nights.sum(night => night.players.get(player) else night.house)
+// On a night that a player missed, the house rules stand in for theirs.
+fn tally_of(player: Player, nights: [Penalties]) -> Tally {
+  claim result.nights_played == played(player, nights) and result.penalty == charged(player, nights)
+
+  Tally {
+    nights_played: nights.count(night => night.players.has(player)),
+    penalty: nights.sum(night => night.players.get(player) else night.house),
+  }
+}
+
+// Nights played come first, since leaving erases a player's bad nights, and someone who has come
+// back looks just like a newcomer.
+fn Tally.beats(self, other: Tally) -> Bool {
+  @nights_played > other.nights_played
+    or (@nights_played == other.nights_played and @penalty < other.penalty)
 }
 
 // Lists everyone who played on any of these nights, best first.
@@ -39,44 +52,62 @@ pub fn of(nights: [Penalties]) -> List<Standing> {
     any player in players { is_true_of(row, player, nights) }
   }
 
-  claim every i in 1..result.size { result[i - 1].penalty <= result[i].penalty }
+  // A rank is one more than the number of players ahead. Those who share one are listed by name.
   claim every row in result {
-    row.rank == 1 + result.count(other => other.penalty < row.penalty)
+    row.rank == 1 + players.count(other => is_ahead_of(other, row, nights))
+  }
+
+  claim every i in 1..result.size {
+    (result[i - 1].rank, result[i - 1].name[..]) <= (result[i].rank, result[i].name[..])
   }
 
   everyone = everyone_in(nights)
-  totals = everyone.map(player => total(player, nights))
-  var rows = everyone.map(player => row_of(player, nights, totals))
-  prove every i, player in everyone {
-    is_true_of(rows[i], player, nights) and rows[i].penalty == totals[i]
-  }
-
+  tallies = everyone.map(player => tally_of(player, nights))
+  var rows = everyone.map(player => row_of(player, nights, tallies))
+  prove every i, player in everyone { is_true_of(rows[i], player, nights) }
   prove every row in rows {
-    row.rank == 1 + rows.count(other => other.penalty < row.penalty)
+    row.rank == 1 + everyone.count(other => is_ahead_of(other, row, nights))
   }
 
-  rows.sort_by(row => (row.penalty, row.name[..]))
+  rows.sort_by(row => (row.rank, row.name[..]))
   rows
 }
 
-fn row_of(player: Player, nights: [Penalties], totals: [Int]) -> Standing {
+fn row_of(player: Player, nights: [Penalties], tallies: [Tally]) -> Standing {
   claim is_true_of(result, player, nights)
-  claim result.rank == 1 + totals.count(other => other < result.penalty)
+  claim result.rank
+    == 1 + tallies.count(other => other.beats(Tally {
+      nights_played: result.nights_played,
+      penalty: result.penalty,
+    }))
 
-  penalty = total(player, nights)
+  mine = tally_of(player, nights)
   Standing {
-    rank: score.rank(penalty, totals),
+    rank: 1 + tallies.count(other => other.beats(mine)),
     name: player.name,
-    nights_played: nights.count(night => night.players.has(player)),
-    penalty,
-    score: score.in_seconds(penalty, nights.sum(night => night.passengers)),
+    nights_played: mine.nights_played,
+    penalty: mine.penalty,
+    score: score.in_seconds(mine.penalty, nights.sum(night => night.passengers)),
   }
 }
 
 spec fn is_true_of(row: Standing, player: Player, nights: [Penalties]) -> Bool {
   row.name == player.name
-    and row.nights_played == nights.count(night => night.players.has(player))
+    and row.nights_played == played(player, nights)
     and row.penalty == charged(player, nights)
+}
+
+// Whoever played more nights is ahead, and after equally many, whoever has the lower penalty.
+spec fn is_ahead_of(player: Player, row: Standing, nights: [Penalties]) -> Bool {
+  if played(player, nights) == row.nights_played {
+    charged(player, nights) < row.penalty
+  } else {
+    played(player, nights) > row.nights_played
+  }
+}
+
+spec fn played(player: Player, nights: [Penalties]) -> Int {
+  nights.count(night => night.players.has(player))
 }
 
 // A player is charged for every night: their own penalty if they played, and else the house's.
@@ -118,16 +149,57 @@ pub proof fn rejoining_never_pays(
   rejoined: [Penalties],
   me: Player,
   new_me: Player,
+  old_row: Standing,
+  new_row: Standing,
+) {
+  require rejoined.size == stayed.size
+  require every i in 0..stayed.size { differs_by_rejoining(stayed[i], rejoined[i], me, new_me) }
+  require of(stayed).has(old_row) and is_true_of(old_row, me, stayed)
+  require of(rejoined).has(new_row) and is_true_of(new_row, new_me, rejoined)
+
+  claim new_row.rank >= old_row.rank
+
+  // Everyone who would have been ahead of me still is.
+  ahead = everyone_in(stayed).filter(other => is_ahead_of(other, old_row, stayed))
+  now_ahead = everyone_in(rejoined).filter(other => is_ahead_of(other, new_row, rejoined))
+  prove every other in ahead { now_ahead.has(other) } by {
+    tallies_after_rejoining(stayed, rejoined, me, new_me, other)
+    prove other != me and other != new_me
+    prove played(other, stayed) > 0
+    prove everyone_in(rejoined).has(other)
+    prove is_ahead_of(other, new_row, rejoined)
+  }
+
+  pigeonhole(ahead, other => other, now_ahead)
+}
+
+proof fn tallies_after_rejoining(
+  stayed: [Penalties],
+  rejoined: [Penalties],
+  me: Player,
+  new_me: Player,
+  other: Player,
 ) {
   require rejoined.size == stayed.size
   require every i in 0..stayed.size { differs_by_rejoining(stayed[i], rejoined[i], me, new_me) }
 
-  claim every kept in of(stayed) {
-    every fresh in of(rejoined) {
-      if is_true_of(kept, me, stayed) and is_true_of(fresh, new_me, rejoined) {
-        fresh.rank >= kept.rank
-      }
-    }
+  // Either I've lost a night, or nothing has changed.
+  claim played(new_me, rejoined) < played(me, stayed)
+    or (played(new_me, rejoined) == played(me, stayed)
+      and charged(new_me, rejoined) == charged(me, stayed))
+  claim if other != me and other != new_me {
+    played(other, rejoined) == played(other, stayed)
+      and charged(other, rejoined) == charged(other, stayed)
+  }
+
+  if stayed.size > 0 {
+    tallies_after_rejoining(
+      stayed[..stayed.size - 1],
+      rejoined[..stayed.size - 1],
+      me,
+      new_me,
+      other,
+    )
   }
 }
 
