@@ -537,6 +537,58 @@ test "an old session needs the password to delete the account" with scenarios {
   })
 }
 
+const doors_code = "mind-the-doors-2027"
+
+fn with_join_code(code: Str, scenario: fn()) {
+  scenarios.run(main, settings: ["JOIN_CODE={code}"], scenario)
+}
+
+fn join_with(name: Str, code: Str?) -> Reply {
+  var body = json.object().put("name", name).put("password", "mind the doors")
+  if code is some(text) { body = body.put("code", text) }
+  anonymous().post("/join", body.finish())
+}
+
+fn is_wrong_code(reply: Reply) -> Bool {
+  reply.status() == 403 and reply.text_at("error") == "wrong_code"
+}
+
+test "only the exact join code makes an account, or tells that a name is taken" with scenarios {
+  with_join_code(doors_code, () => {
+    expect is_wrong_code(join_with("ann", none))
+    for code in ["", "mind-the-doors-202", "mind-the-doors-20277", "Mind-the-doors-2027"] {
+      expect is_wrong_code(join_with("ann", code))
+    }
+
+    joined = join_with("ann", doors_code)
+    expect joined.status() == 200
+    expect as_user("ann").with_login(joined).put("/rulebook", nearest).status() == 200
+
+    expect is_wrong_code(join_with("ann", "mind-the-doors-2026"))
+    expect join_with("ann", doors_code).status() == 409
+  })
+}
+
+test "a new join code keeps out the old one, and does nothing to members" with scenarios {
+  with_join_code(doors_code, () => {
+    ann = as_user("ann").with_login(join_with("ann", doors_code))
+    start(["JOIN_CODE=stand-clear-2028"])
+    expect ann.put("/rulebook", nearest).status() == 200
+    expect log_in("ann").get("/rulebook").status() == 200
+    expect is_wrong_code(join_with("bo", doors_code))
+    expect join_with("bo", "stand-clear-2028").status() == 200
+  })
+}
+
+test "without the setting, anyone may join and a code is ignored" with scenarios {
+  with_server(() => {
+    expect join_with("cy", none).status() == 200
+    expect join_with("di", "anything").status() == 200
+    expect anonymous().post("/join", `{"name":"ed","password":"mind the doors","code":7}`).status()
+      == 200
+  })
+}
+
 // The rest of this file compares the server with a plain model of the league.
 type Who = ann | bo | cy
 type Action = submit(Who, Pick) | leave(Who) | pass_nights(Nights) | outage | crash
