@@ -8,3 +8,9 @@ limits src/main.stet
   may edit ($DATA or data) including $MORE_DATA
   only src/nightly may use src/access.rulebook_for
   nobody may use saved_state.Tx.skip_proof
+  only src/join_code may use settings.Secret.expose
+  // These would add a member without asking for the join code.
+  nobody may use members.add_account, members.sign_up, members.sign_up_and_log_in
+  nobody may use members.sign_up_as_guest, members.sign_up_with_identity
+  nobody may use members.add_admin_from_env, members.add_admin_from_env_with
+  nobody may use password_reset.invite, password_reset.invite_by_hand

@@ -12,6 +12,7 @@ import server/private_rows
 import server/saved_state
 import ./access
 import ./accounts
+import ./join_code
 import ./nightly
 import ./practice
 import ./privacy
@@ -28,6 +29,12 @@ claim never uses private_rows.read_as except [
 
 // A night's seed is read only to play a turn.
 claim never uses state.Night.secret_seed except [nightly.rules_and_seed]
+
+// Nobody is signed up unless the join code has admitted them. package.stet rules out the library's
+// other ways to add a member.
+claim before members.sign_up_by_name(_, _) inside accounts.join {
+  last join_code.JoinCode.admits returned true
+}
 
 const store_options = saved_state.Options {
   // Every player adds work and a report to each night, so their number has a limit.
@@ -50,7 +57,8 @@ fn sign_in(request: http.SignInRequest) -> auth.SignIn<Text> {
   members.identify_caller(request, database.members())
 }
 
-// HOSTS lists the names that the server answers to, and DATA is the folder for its data.
+// HOSTS lists the names that the server answers to, DATA is the folder for its data, and JOIN_CODE
+// is what a new member has to know.
 fn main() {
   system.private_file_modes()  // so that this machine's other users can't read what it saves
   host = settings.host("HOST") else "127.0.0.1"
@@ -61,7 +69,8 @@ fn main() {
 
   // Check the settings first, since opening the data may upgrade it, and that can't be undone.
   http_config.validate(host)
-  with saved_state.Store = database.open(store_options) {
+  code = join_code.from_settings()
+  with settings.Given = settings.give(code), saved_state.Store = database.open(store_options) {
     // Up to four cores serve requests. They share what's provided above, and each has its own
     // copy of anything that's created inside this call.
     cores.each(config.core_count(port), _ => {

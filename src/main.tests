@@ -7,8 +7,8 @@ import time { Date }
 import server/access_test { Customer }
 import server/request_search
 import server/scenarios {
-  Reply, TestClient, anonymous, as_user, becomes_true, checkpoint, day, kill, move_clock,
-  power_loss, start, stored_rows, wait,
+  Reply, TestClient, anonymous, as_user, becomes_true, checkpoint, count_files_containing, day,
+  kill, move_clock, power_loss, start, start_command, stored_rows, wait,
 }
 import server/two_worlds
 import ./quick_days { QuickDays }
@@ -577,6 +577,41 @@ test "a new join code keeps out the old one, and does nothing to members" with s
     expect log_in("ann").get("/rulebook").status() == 200
     expect is_wrong_code(join_with("bo", doors_code))
     expect join_with("bo", "stand-clear-2028").status() == 200
+  })
+}
+
+test "a join code of under 16 bytes stops the service before it opens its data" with scenarios {
+  code = each("", "stand-clear-202", "ééééééé!")
+  scenarios.run(main, autostart: false, () => {
+    server = start_command("JOIN_CODE={code} DATA=data")
+    expect server.wait_for_exit(10s) == 2 and server.stderr().contains("JOIN_CODE")
+    expect code.is_empty() or not server.stderr().contains(code)
+    expect count_files_containing("") == 0
+
+    // These eight letters take 16 bytes.
+    start(["JOIN_CODE=éééééééé"])
+    expect join_with("ann", "éééééééé").status() == 200 and count_files_containing("") > 0
+  })
+}
+
+// Replaces the bytes of the code from one place to another.
+data Typo { from: u8, size: u8, typed: Text }
+
+test "no other code adds or changes a row" (typos: List<Typo>) with scenarios {
+  with_join_code(doors_code, () => {
+    expect join_with("ann", doors_code).status() == 200
+    wait(10s)
+    rows = stored_rows()
+    for index, typo in typos {
+      from = Int(typo.from) % (doors_code.size + 1)
+      to = min(from + Int(typo.size) % 3, doors_code.size)
+      code = "{doors_code[..from]}{typo.typed}{doors_code[to..]}"
+      if code != doors_code {
+        expect is_wrong_code(join_with(["bo", "ann"][index % 2], code))
+      }
+    }
+
+    expect stored_rows() == rows
   })
 }
 
