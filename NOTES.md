@@ -1,10 +1,7 @@
 # Notes
 
 ## Open questions
-The spec is a short brief, so these were decided without asking.
-- **Who may join?** Anyone who can reach the service. So one stranger can take all 1,000 places within
-  an hour, and nobody can remove them. Thirty accounts that practice slow rules can make a night take
-  minutes. The alternative is an invitation, and an organizer who can remove members.
+None.
 
 ## What must always hold
 1. No car carries more people than its capacity.
@@ -18,6 +15,7 @@ The spec is a short brief, so these were decided without asking.
 7. Nobody else can read or change my rules or my reports.
 8. With the same rules, leaving and joining again never gives me a better rank in the standings than
    staying would have.
+9. While there is a join code, nobody becomes a member without it.
 
 ## Other rules
 - A zone says which calls a car is offered, and doesn't limit riders.
@@ -50,5 +48,10 @@ The spec is a short brief, so these were decided without asking.
 - Names and waiting times are public. Leaving erases a player's rules, reports and past results within
   seconds, though they can stay in the data's files for a day.
 - An `idempotency-key` header is ignored, so a request that's repeated is carried out again.
+- While there is a join code, it's checked before the name and the password. One that isn't text, or
+  is in a body that can't be read, counts as missing, so a `JOIN_CODE` that isn't UTF-8 lets nobody
+  in. Wrong codes aren't counted or slowed down.
+- The service puts the join code in no reply, log line or stored data. It doesn't look for it in what
+  a member chooses to write, such as their name.
 - The league takes 1,000 members, and the next to join gets 507. Each may play 30 practice days a
   minute. A rulebook may take 256 KiB, and its title 200 bytes.

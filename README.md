@@ -20,7 +20,8 @@ It listens on `HOST`:`PORT` (127.0.0.1:8080), and keeps its data in the folder `
 
 | Route | Who | What |
 |-|-|-|
-| `POST /join`, `POST /login` | anyone | Takes a `name` and a `password`, and returns a `token` |
+| `POST /join` | anyone | Takes a `name`, a `password` and the join `code` if there is one, and returns a `token` |
+| `POST /login` | anyone | Takes a `name` and a `password`, and returns a `token` |
 | `POST /logout`, `DELETE /me` | a player | Ends the session, or erases the account |
 | `GET /building` | anyone | The building's figures, and the house rules to beat |
 | `POST /practice?day=1` | a player | Plays the rulebook in the body on a numbered practice day, and returns the report |
@@ -31,6 +32,12 @@ It listens on `HOST`:`PORT` (127.0.0.1:8080), and keeps its data in the folder `
 | `GET /standings` | anyone | The league table |
 
 If you run the service:
+- **Set `JOIN_CODE` to keep strangers out.** Without it, anyone may join, a `code` is ignored, and one
+  person can take all 1,000 places. With it, `POST /join` needs a `code` that equals it byte for byte,
+  and otherwise gets 403 `wrong_code`, even if the name is taken or the league is full. Choose text
+  that can't be guessed, of at least 16 bytes. A shorter or empty one stops the service from
+  starting. Only joining needs it, so changing it at a restart does nothing to those who are already
+  members.
 - **Its memory grows every night.** Reports and old rules are kept, in memory, until their player
   leaves. A full league of 1,000 adds about 4 MB a night, or 1.5 GB a year, and up to 45 MB a night
   more if everyone sends the largest rulebook every day. Once memory is full, joining and submitting
@@ -116,6 +123,10 @@ Proved of the league:
   ranks better in the standings than by staying. That takes it as given that on each night the new
   account either didn't play or scored what the old one would have, and that nobody else's result
   differs. That the server's nights are like that is only tested.
+- **Joining.** Nobody is signed up unless the join code's check has just passed. It passes exactly
+  when there's no code, or it's given the same bytes. There's no code only if `JOIN_CODE` isn't set,
+  and a code has at least 16 bytes. The library's other functions that add a member are ruled out by
+  name, in package.stet.
 - **Submissions.** Rules are in time for every workday from today on that hasn't been drawn. They
   replace their player's others on all of those days, and on no earlier one.
 - **Turns.** A night's seed is drawn at random as the night is saved. A turn plays that seed with the
@@ -147,3 +158,6 @@ Only tested:
   workday, and about a tenth of them with real workdays.
 - That over HTTP nobody else can tell what your rules, your report or your practice days were, and
   that a night's pages don't contain its seed.
+- That the join code is read from the request's `code`, that a refusal is 403 `wrong_code`, that a
+  short code stops the service before its data is opened, and that the code is in no reply, log line
+  or file.

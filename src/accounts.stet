@@ -1,8 +1,11 @@
 // Signing up, logging in and leaving.
+import error
+import settings
 import server/account
 import server/http { Anyone, NoLimit, Request, Response, SignedIn }
 import server/members
 import server/verbs { Verbs }
+import ./join_code { JoinCode }
 import ./state { database, State }
 
 pub fn add_routes(edit router: http.Router<Text>) {
@@ -20,7 +23,17 @@ pub fn add_routes(edit router: http.Router<Text>) {
 
 // server/members limits these two itself.
 fn join(_: Anyone<NoLimit>, request: Request) -> Response {
+  // This comes first, so that a stranger can't learn which names are taken.
+  if not settings.Given<JoinCode>.get().admits(code_in(request)) {
+    fail error.forbidden("the join code is missing or wrong", code: "wrong_code")
+  }
+
   members.sign_up_by_name(request, database)
+}
+
+// A code that can't be read, such as a number or one in a broken body, counts as missing.
+fn code_in(request: Request) -> Text? {
+  account.text_if_sent(request, "code") catch _ { none }
 }
 
 fn log_in(_: Anyone<NoLimit>, request: Request) -> Response {

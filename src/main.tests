@@ -7,8 +7,9 @@ import time { Date }
 import server/access_test { Customer }
 import server/request_search
 import server/scenarios {
-  Reply, TestClient, anonymous, as_user, becomes_true, checkpoint, count_files_containing, day,
-  kill, move_clock, power_loss, start, start_command, stored_rows, wait,
+  Reply, TestClient, anonymous, as_user, becomes_true, checkpoint, count_files_containing,
+  count_writes_containing, day, kill, move_clock, power_loss, start, start_command, stored_rows,
+  wait,
 }
 import server/two_worlds
 import ./quick_days { QuickDays }
@@ -244,6 +245,11 @@ test "every player of a full league is entered and played" with scenarios, Refer
     wait(10m)
     expect anonymous().get("/nights/2027-03-01").int_at("results.size") == 1000
     expect anonymous().get("/standings").int_at("standings.size") == 1000
+
+    // Only someone with the code is told that the league is full.
+    start(["JOIN_CODE={doors_code}"])
+    expect is_wrong_code(join_with("late", none)) and is_wrong_code(join_with("late", "guess"))
+    expect join_with("late", doors_code).status() == 507
   })
 }
 
@@ -612,6 +618,67 @@ test "no other code adds or changes a row" (typos: List<Typo>) with scenarios {
     }
 
     expect stored_rows() == rows
+  })
+}
+
+test "a code that isn't plainly the right one is wrong, whatever else is amiss" with scenarios {
+  with_join_code(doors_code, () => {
+    codes = [
+      "null",
+      "true",
+      "2027",
+      `["mind-the-doors-2027"]`,
+      `" mind-the-doors-2027"`,
+      `"mind-the-doors-2027\n"`,
+      `"mind-the-doors-2027\u0000"`,
+      `"mind-the-doors-２０２７"`,
+    ]
+    for code in codes {
+      body = `{"name":"ann","password":"mind the doors","code":CODE}`.replace("CODE", code)
+      expect is_wrong_code(anonymous().post("/join", body))
+    }
+
+    for body in ["", "\{", "[]", `{"name":"ann"}`] {
+      expect is_wrong_code(anonymous().post("/join", body))
+    }
+
+    form = "name=ann&password=mind+the+doors"
+    expect is_wrong_code(anonymous().post("/join?code={doors_code}", form, :form))
+    expect is_wrong_code(anonymous().post("/join", "{form}&code=%ff", :form))
+    expect anonymous().post("/join", "{form}&code={doors_code}", :form).status() == 200
+  })
+}
+
+test "strangers who ask for a name at the same time as its owner never get it" with scenarios {
+  with_join_code(doors_code, () => {
+    codes = ["guess", doors_code, "", doors_code]
+    replies = simulate(only: [], () => tasks.map_index(4, index => join_with("ann", codes[index])))
+    expect is_wrong_code(replies[0]) and is_wrong_code(replies[2])
+    expect [replies[1].status(), replies[3].status()].sorted() == [200, 409]
+  })
+}
+
+test "the join code is in no reply, log line or file" with scenarios {
+  scenarios.run(main, autostart: false, settings: ["JOIN_CODE={doors_code}"], () => {
+    since = checkpoint()
+    start([])
+    keyed = anonymous().with_header("idempotency-key", "first")
+    replies = [
+      join_with("ann", doors_code),
+      join_with("ann", doors_code),
+      join_with("", doors_code),
+      join_with("bo", "{doors_code}7"),
+      keyed.post("/join", "name=bo&password=mind+the+doors&code={doors_code}", :form),
+      keyed.post("/join", "name=cy&password=short&code={doors_code}", :form),
+      keyed.post("/join?code={doors_code}", "\{\"code\":\"{doors_code}\""),
+    ]
+    expect replies.map(reply => reply.status()) == [200, 409, 400, 403, 200, 400, 403]
+    expect not replies.any(reply => reply.contains(doors_code))
+
+    pass_night()
+    start([])
+    expect since.places_reached(doors_code).is_empty() and not since.output().contains(doors_code)
+    expect count_writes_containing(doors_code) == 0
   })
 }
 
