@@ -165,7 +165,6 @@ pub proof fn rejoining_never_pays(
   prove every other in ahead { now_ahead.has(other) } by {
     tallies_after_rejoining(stayed, rejoined, me, new_me, other)
     prove other != me and other != new_me
-    prove played(other, stayed) > 0
     prove everyone_in(rejoined).has(other)
     prove is_ahead_of(other, new_row, rejoined)
   }
