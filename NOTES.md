@@ -16,6 +16,9 @@ None.
 8. With the same rules, leaving and joining again never gives me a better rank in the standings than
    staying would have.
 9. While there is a join code, nobody becomes a member without it.
+10. Replaying a night with the rules that played it for me gives exactly my published waits and rank.
+11. A comparison changes nobody's rules, results or standing. It tells me nothing about anyone else's
+    rules or reports, or about a night that isn't finished.
 
 ## Other rules
 - A zone says which calls a car is offered, and doesn't limit riders.
@@ -54,4 +57,6 @@ None.
 - The service puts the join code in no reply, log line or stored data. It doesn't look for it in what
   a member chooses to write, such as their name.
 - The league takes 1,000 members, and the next to join gets 507. Each may play 30 practice days a
-  minute. A rulebook may take 256 KiB, and its title 200 bytes.
+  minute, and each workday of a comparison is one of those. A rulebook may take 256 KiB, and its
+  title 200 bytes. A comparison's body may take 513 KiB, so that two rulebooks fit.
+- In a comparison, a `days`, `nights` or `against` that's null counts as left out.
