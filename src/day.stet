@@ -1,7 +1,7 @@
 // Plays a workday under one rulebook.
 import ./building { Building }
 import ./clock
-import ./dispatch { Dispatcher }
+import ./dispatch { Dispatcher, RuleIndex }
 import ./passenger { Passenger }
 import ./rulebook { Rulebook }
 import ./sensors
@@ -36,8 +36,10 @@ pub fn Day.step(edit self, rulebook: Rulebook) {
   @building.tick(commands)
 }
 
-// Returns what became of each passenger.
-pub fn play(rulebook: Rulebook, workday: Workday) -> List<Trip> {
+// What became of each passenger, and the rule behind each car that was sent.
+pub data Played { trips: List<Trip>, senders: List<RuleIndex> }
+
+pub fn play(rulebook: Rulebook, workday: Workday) -> Played {
   claim before Day.step(day, rules) { rules == rulebook and day.building.workday == workday }
   claim never uses Building.tick except [Day.step]
   claim never uses Dispatcher.decide except [Day.step]
@@ -46,9 +48,9 @@ pub fn play(rulebook: Rulebook, workday: Workday) -> List<Trip> {
   claim never panics
   claim terminates
 
-  claim result.size == workday.passengers.size
+  claim result.trips.size == workday.passengers.size
   claim every who: Passenger {
-    result.count(trip => trip.passenger == who)
+    result.trips.count(trip => trip.passenger == who)
       == workday.passengers.count(passenger => passenger == who)
   }
 
@@ -57,7 +59,7 @@ pub fn play(rulebook: Rulebook, workday: Workday) -> List<Trip> {
   claim every Day.step(then, _) returned _ {
     every seen: Sighting {
       seen.second != then.building.now
-        or trip.fitting(result, seen) == then.building.really(seen.who, seen.place)
+        or trip.fitting(result.trips, seen) == then.building.really(seen.who, seen.place)
     }
   }
 
@@ -75,7 +77,7 @@ pub fn play(rulebook: Rulebook, workday: Workday) -> List<Trip> {
 
   trips = day.building.trips()
   proof same_size(trips, workday.passengers)
-  trips
+  Played { trips, senders: day.dispatcher.senders }
 }
 
 proof fn same_size(trips: [Trip], passengers: [Passenger]) {

@@ -12,7 +12,7 @@ fn all_day(rules: [Rule], cars: [Posting; 4] = [Posting {}; 4]) -> Rulebook {
 
 test "one trip takes as long as the machinery says" {
   passenger = Passenger { person: 0, arrives: 9 * clock.hour, from: 10, to: 4 }
-  trips = play(rulebook.house, Workday { passengers: [passenger], repair: no_repair })
+  trips = play(rulebook.house, Workday { passengers: [passenger], repair: no_repair }).trips
 
   // Ten floors and the doors. Then stepping in, the doors, six floors and the doors again.
   expect trips.map(trip => (trip.wait(), trip.ride())) == [(20 + 3, 1 + 4 + 12 + 3)]
@@ -21,18 +21,18 @@ test "one trip takes as long as the machinery says" {
 test "a parked car is there when it's needed" {
   passenger = Passenger { person: 0, arrives: 9 * clock.hour, from: 10, to: 4 }
   parked = all_day([Rule { pick: :nearest }], [Posting { parking: 10 }; 4])
-  expect play(parked, Workday { passengers: [passenger], repair: no_repair })[0].wait() == 3
+  expect play(parked, Workday { passengers: [passenger], repair: no_repair }).trips[0].wait() == 3
 }
 
 test "the house rules deliver everyone" {
   today = workday.draw(each(1, 2, 3))
-  trips = play(rulebook.house, today)
+  trips = play(rulebook.house, today).trips
   expect trips.size == today.passengers.size and trips.all(trip => trip.fate is :delivered(_, _))
 }
 
 test "with no rules, everyone is still waiting at closing" {
   today = workday.draw(1)
-  trips = play(all_day([]), today)
+  trips = play(all_day([]), today).trips
   expect trips.size == today.passengers.size and trips.all(trip => trip.fate is :waiting)
 }
 
@@ -42,7 +42,7 @@ test "an ignored floor's passengers wait until closing" {
   trips = play(all_day([Rule { calls, pick: :nearest }]), Workday {
     passengers: [passenger],
     repair: no_repair,
-  })
+  }).trips
 
   expect trips.map(trip => trip.wait()) == [11 * clock.hour]
 }
@@ -53,8 +53,11 @@ test "a car that's taken out delivers its riders, and its zone waits for it to c
   repair = Repair { car: 0, from: 9 * clock.hour + 10, until: 10 * clock.hour }
   var cars = [Posting { zone: Floors { low: 1, high: 1 } }; 4]
   cars[0] = Posting {}
-  trips =
-    play(all_day([Rule { pick: :nearest }], cars), Workday { passengers: [rider, late], repair })
+  trips = play(all_day([Rule { pick: :nearest }], cars), Workday {
+    passengers: [rider, late],
+    repair,
+  }).trips
+
   expect trips.map(trip => trip.fate) == [
     :delivered(9 * clock.hour + 3, 9 * clock.hour + 41),
     :delivered(10 * clock.hour + 3, 10 * clock.hour + 41),

@@ -9,8 +9,12 @@ import ./tower { CarIndex, Landing }
 // `rule` is the index, in its period, of the rule that sent the car.
 pub data Assignment { car: CarIndex, rule: Size }
 
+// Where a rule is in its rulebook.
+pub data RuleIndex { period: Size, rule: Size }
+
 pub type Dispatcher {
   pub readonly period: Size = 0,
+  pub readonly senders: List<RuleIndex> = [],  // A rule is added each time it gives a call a car.
   assignments: [Assignment?; tower.landing_count] = [none; tower.landing_count],
 }
 
@@ -77,6 +81,7 @@ fn Dispatcher.apply_rules(edit self, period: Period, panel: Panel) {
       car = choose_car(rule, call.landing, period, panel, other_stops) else continue
 
       @assignments[call.landing.index()] = Assignment { car, rule: rank }
+      @senders.push(RuleIndex { period: @period, rule: rank })
       stops = other_stops
       stops[car] += 1
     }

@@ -101,6 +101,21 @@ test "a new period deals the calls again" {
   expect dispatcher.sent(rulebook, Panel { ..busy_panel(), now: noon + 60 }) == 3
 }
 
+test "a rule is noted each time it gives a call a car, and not while the call keeps it" {
+  rulebook = rules(`{"calls":{"lit_for_at_least":30},"pick":"nearest"},{"pick":"nearest"}`)
+  var panel = busy_panel(), dispatcher = Dispatcher()
+  for seconds in [0, 29, 30, 31] {
+    panel.now = noon + seconds
+    expect dispatcher.sent(rulebook, panel) == 0
+  }
+
+  expect dispatcher.senders.map(sender => sender.rule) == [1, 0]
+
+  panel.cars[0].load = 12
+  expect dispatcher.sent(rulebook, panel) == 1
+  expect dispatcher.senders.map(sender => sender.rule) == [1, 0, 0]
+}
+
 test "the oldest call gets the only idle car" {
   var panel = busy_panel()
   panel.calls.insert(0, Call {

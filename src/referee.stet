@@ -20,10 +20,10 @@ pub type FullDays {}
 
 pub FullDays is Referee {
   fn play_house(self, seed: u64) -> (RepairNotice, Waits) {
-    claim result.1 == waits.of(day.play(rulebook.house, workday.draw(seed)))
+    claim result.1 == waits.of(day.play(rulebook.house, workday.draw(seed)).trips)
 
     drawn = workday.draw(seed)
-    (report.repair_notice(drawn), waits.of(day.play(rulebook.house, drawn)))
+    (report.repair_notice(drawn), waits.of(day.play(rulebook.house, drawn).trips))
   }
 
   fn play(self, rules: Rulebook, seed: u64) -> Referee.play {

@@ -32,14 +32,14 @@ pub fn make(rulebook: Rulebook, workday: Workday) -> Report {
     == workday.passengers.size
 
   // The figures come from playing these rules on this workday, and leave out none of its trips.
-  spec played = day.play(rulebook, workday)
+  spec played = day.play(rulebook, workday).trips
   claim result.waits == waits.of(played)
   claim result.waits.penalty == played.sum(trip => trip.wait() * trip.wait())
   claim every trip in played { trip.wait() <= result.unluckiest.wait }
   claim result.unluckiest.wait == result.waits.longest_wait
   claim shows_every_floor(result.by_floor, played)
 
-  trips = day.play(rulebook, workday)
+  trips = day.play(rulebook, workday).trips
   Report {
     repair: repair_notice(workday),
     waits: waits.of(trips),

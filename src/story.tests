@@ -19,7 +19,7 @@ fn group(size: Size, arrives: Int, from: Floor, to: Floor) -> List<Passenger> {
 // Returns the story of the day's last passenger.
 fn last_story(rules: Str, passengers: [Passenger], repair: Repair = no_repair) -> List<Text> {
   (rulebook, today) = (one_car(rules), Workday { passengers, repair })
-  trip = day.play(rulebook, today).first_where(trip => trip.passenger == passengers.last())
+  trip = day.play(rulebook, today).trips.first_where(trip => trip.passenger == passengers.last())
     else panic("every passenger has a trip")
   tell(trip, rulebook, today).lines.map(line => "{line.at} {line.text}")
 }
@@ -198,12 +198,14 @@ test "every line of a story happened, in the second that it gives" (
   // Each group has a straggler, who finds the button lit or just answered.
   first = groups.first_items(8)
   today = rush(first + first.map(one => Group { ..one, after: one.after +% 7, size: 0 }))
-  for trip in day.play(book, today) { expect false_lines(trip, book, today) == [] }
+  for trip in day.play(book, today).trips { expect false_lines(trip, book, today) == [] }
 }
 
 test "the stories of a real workday's longest waits are true" {
   today = workday.draw(1)
-  for trip in day.play(rulebook.house, today).sorted_by(trip => -trip.wait()).first_items(10) {
+  for trip in day.play(rulebook.house, today).trips
+      .sorted_by(trip => -trip.wait())
+      .first_items(10) {
     expect false_lines(trip, rulebook.house, today) == []
   }
 }
