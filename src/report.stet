@@ -59,13 +59,13 @@ pub fn repair_notice(workday: Workday) -> RepairNotice {
 }
 
 // A tie goes to whoever came first.
-fn unluckiest(trips: [Trip]) -> Trip {
+pub fn unluckiest(trips: [Trip]) -> Trip {
   claim trips.has(result) and every trip in trips { trip.wait() <= result.wait() }
 
   trips.min_by(trip => (-trip.wait(), trip.passenger.arrives)) else panic("a day has passengers")
 }
 
-fn by_hour(trips: [Trip]) -> List<HourWaits> {
+pub fn by_hour(trips: [Trip]) -> List<HourWaits> {
   var hours = List<HourWaits>()
   for second in clock.opening..clock.closing by clock.hour {
     part = trips.filter(trip => second <= trip.passenger.arrives < second + clock.hour)
@@ -90,7 +90,7 @@ spec fn shows_every_floor(rows: [FloorWaits], trips: [Trip]) -> Bool {
     }
 }
 
-fn by_floor(trips: [Trip]) -> List<FloorWaits> {
+pub fn by_floor(trips: [Trip]) -> List<FloorWaits> {
   claim shows_every_floor(result, trips)
 
   var floors = List<FloorWaits>()

@@ -1,0 +1,112 @@
+// What a player is told about two rulebooks that have played the same workdays.
+import json { Json }
+import ./clock { WallTime }
+import ./day { Played }
+import ./dispatch { RuleIndex }
+import ./report { RepairNotice }
+import ./rulebook { Rulebook }
+import ./story { Story }
+import ./tower { Floor }
+import ./trip { Trip }
+import ./waits { Waits }
+import ./workday { Workday }
+
+// A workday to try a rulebook on, and the rules that it's up against there.
+pub data Trial { day: u32, workday: Workday, against: Rulebook, against_rules: Origin }
+
+pub type Origin = given | own | house
+
+// How each side's day went.
+pub type Outcome { trial: Trial, rulebook: Played, against: Played }
+
+pub fn play(rulebook: Rulebook, trial: Trial) -> Outcome {
+  Outcome {
+    trial,
+    rulebook: day.play(rulebook, trial.workday),
+    against: day.play(trial.against, trial.workday),
+  }
+}
+
+pub data Comparison is Json {
+  workdays: List<Row>,
+  won: Int,
+  lost: Int,
+  tied: Int,
+  total: Total,
+  by_hour: List<HourTotal>,
+  by_floor: List<FloorTotal>,
+  unluckiest: Unluckiest,
+  cars_sent: List<List<Int>>,
+}
+
+pub data Row {
+  day: u32,
+  repair: RepairNotice,
+  rulebook: Waits,
+  against: Waits,
+  against_rules: Origin,
+}
+
+pub data Total { rulebook: Waits, against: Waits }
+pub data HourTotal { from: WallTime, rulebook: Waits, against: Waits }
+pub data FloorTotal { floor: Floor, rulebook: Waits, against: Waits }
+pub data Unluckiest { day: u32, story: Story }
+
+// The outcomes have to come from playing this rulebook.
+pub fn of(rulebook: Rulebook, outcomes: [Outcome]) -> Comparison {
+  require not outcomes.is_empty()
+
+  workdays = outcomes.map(outcome => outcome.row())
+  trips = outcomes.flat_map(outcome => outcome.rulebook.trips)
+  against = outcomes.flat_map(outcome => outcome.against.trips)
+  Comparison {
+    workdays,
+    won: workdays.count(row => row.rulebook.penalty < row.against.penalty),
+    lost: workdays.count(row => row.rulebook.penalty > row.against.penalty),
+    tied: workdays.count(row => row.rulebook.penalty == row.against.penalty),
+    total: Total { rulebook: waits.of(trips), against: waits.of(against) },
+    by_hour: by_hour(trips, against),
+    by_floor: by_floor(trips, against),
+    unluckiest: unluckiest(rulebook, outcomes),
+    cars_sent: cars_sent(rulebook, outcomes.flat_map(outcome => outcome.rulebook.senders)),
+  }
+}
+
+fn Outcome.row(self) -> Row {
+  Row {
+    day: @trial.day,
+    repair: report.repair_notice(@trial.workday),
+    rulebook: waits.of(@rulebook.trips),
+    against: waits.of(@against.trips),
+    against_rules: @trial.against_rules,
+  }
+}
+
+// Both sides have the same passengers, so their hours line up, and so do their floors.
+fn by_hour(trips: [Trip], against: [Trip]) -> List<HourTotal> {
+  (hours, others) = (report.by_hour(trips), report.by_hour(against))
+  List.filled_by(hours.size, i => {
+    HourTotal { from: hours[i].from, rulebook: hours[i].waits, against: others[i].waits }
+  })
+}
+
+fn by_floor(trips: [Trip], against: [Trip]) -> List<FloorTotal> {
+  (floors, others) = (report.by_floor(trips), report.by_floor(against))
+  List.filled_by(floors.size, i => {
+    FloorTotal { floor: floors[i].floor, rulebook: floors[i].waits, against: others[i].waits }
+  })
+}
+
+// A tie goes to the workday that's listed first.
+fn unluckiest(rulebook: Rulebook, outcomes: [Outcome]) -> Unluckiest {
+  trips = outcomes.map(outcome => report.unluckiest(outcome.rulebook.trips))
+  worst = trips.find_max_by(trip => trip.wait()) else panic("there's at least one workday")
+  trial = outcomes[worst].trial
+  Unluckiest { day: trial.day, story: story.tell(trips[worst], rulebook, trial.workday) }
+}
+
+fn cars_sent(rulebook: Rulebook, senders: [RuleIndex]) -> List<List<Int>> {
+  var counts = rulebook.periods.map(period => List.filled(period.rules.size, 0))
+  for sender in senders { counts[sender.period][sender.rule] += 1 }
+  counts
+}
