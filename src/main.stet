@@ -12,6 +12,7 @@ import server/private_rows
 import server/saved_state
 import ./access
 import ./accounts
+import ./compare
 import ./join_code
 import ./nightly
 import ./practice
@@ -46,6 +47,7 @@ const store_options = saved_state.Options {
 
 fn add_routes(edit router: http.Router<Text>) {
   accounts.add_routes(edit router)
+  compare.add_routes(edit router)
   practice.add_routes(edit router)
   results.add_routes(edit router)
   submissions.add_routes(edit router)

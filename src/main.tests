@@ -12,6 +12,7 @@ import server/scenarios {
   wait,
 }
 import server/two_worlds
+import ./quick_comparisons { QuickComparisons }
 import ./quick_days { QuickDays }
 import ./referee { Referee }
 import ./rulebook { Pick }
@@ -407,6 +408,105 @@ test "rules that were sent while the clock was ahead stay replaced"
   })
 }
 
+const rush_hours_json: [u8] = embed "../examples/rush-hours.json"
+
+fn rush_hours() -> Text { rush_hours_json.utf8_lossy() }
+
+fn house_rulebook() -> Text { anonymous().get("/building").json_at("house_rules") }
+
+// `fields` is the rest of the body.
+fn compare_rules(player: TestClient, rulebook: Str, fields: Str) -> Reply {
+  player.post("/compare", "\{\"rulebook\":{rulebook},{fields}}")
+}
+
+// Returns one field of each workday's row, as JSON.
+fn column(compared: Reply, field: Str) -> List<Text> {
+  List.filled_by(
+    compared.int_at("workdays.size"),
+    row => compared.json_at("workdays.{row}.{field}"),
+  )
+}
+
+const ten_days = `"days":[1,2,3,4,5,6,7,8,9,10]`
+
+test "on practice days, rules are compared with those given, or else one's own, or the house's"
+    with scenarios {
+  with_server(() => {
+    (ann, _) = (sign_up("ann"), enter("bo", emptiest))
+    house = compare_rules(ann, rush_hours(), `"days":[3,1,2]`)
+    expect column(house, "day") == ["3", "1", "2"]
+    expect column(house, "against_rules") == List.filled(3, `"house"`)
+    expect column(house, "against.penalty") == ["1593248", "1699433", "1724081"]
+    expect not house.body.contains(`"rank"`) and not house.body.contains(`"date"`)
+
+    practiced = ann.post("/practice?day=3", rush_hours())
+    expect house.json_at("workdays.0.rulebook") == practiced.json_at("waits")
+    expect house.json_at("workdays.0.repair") == practiced.json_at("repair")
+    expect house.int_at("unluckiest.day") == 3
+    expect house.json_at("unluckiest.story") == practiced.json_at("unluckiest")
+
+    expect ann.put("/rulebook", rush_hours()).status() == 200
+    own = compare_rules(ann, nearest, ten_days)
+    expect column(own, "against_rules") == List.filled(10, `"own"`)
+    expect own.int_at("total.against.penalty") == 16_283_976
+    expect ann.get("/rulebook").text_at("rulebook.title") == "Rush hours"
+
+    given = compare_rules(ann, nearest, `"days":[1],"against":` + nearest)
+    expect column(given, "against_rules") == [`"given"`] and given.int_at("tied") == 1
+    expect given.json_at("cars_sent") == "[[1733]]"
+  })
+}
+
+test "each workday of a comparison uses a practice day, and a refused one uses none"
+    with scenarios {
+  with_server(() => {
+    (ann, bo) = (sign_up("ann"), sign_up("bo"))
+    for _ in 0..2 { expect compare_rules(ann, nearest, ten_days).status() == 200 }
+    expect compare_rules(ann, nearest, `"days":[1,1]`).status() == 400
+    expect ann.post("/practice", nearest).status() == 200
+    expect compare_rules(ann, nearest, ten_days).status() == 429
+    expect compare_rules(ann, nearest, ten_days.replace(",10", "")).status() == 200
+    expect ann.post("/practice", nearest).status() == 429
+    expect compare_rules(bo, nearest, `"days":[1]`).status() == 200
+
+    expect compare_rules(ann, nearest, `"days":[]`).status() == 400
+    wait(61s)
+    expect compare_rules(ann, nearest, `"days":[0,4294967295]`).status() == 200
+  })
+}
+
+test "comparisons that come at the same time share one allowance" with scenarios {
+  with_server(() => {
+    ann = sign_up("ann")
+    statuses = tasks.map_index(4, _ => compare_rules(ann, nearest, ten_days).status())
+    expect statuses.sorted() == [200, 200, 200, 429]
+  })
+}
+
+test "a comparison needs a token, good rulebooks and one list of 1 to 10 different workdays"
+    with scenarios {
+  with_server(() => {
+    ann = sign_up("ann")
+    expect compare_rules(anonymous(), nearest, `"days":[1]`).status() == 401
+    expect ann.post("/compare", `{"days":[1]}`).status() == 400
+    bad_lists = [
+      `"against":null`,
+      `"days":null`,
+      `"days":[]`,
+      `"days":[1,2,3,4,5,6,7,8,9,10,11]`,
+      `"days":[1,1]`,
+      `"days":[1,2,1]`,
+      `"days":[-1]`,
+    ]
+    for fields in bad_lists { expect compare_rules(ann, nearest, fields).status() == 400 }
+
+    first = compare_rules(ann, `{"periods":[]}`, `"days":[1]`)
+    expect first.status() == 400 and first.text_at("field") == "rulebook.periods"
+    second = compare_rules(ann, nearest, `"days":[1],"against":{"periods":[]}`)
+    expect second.status() == 400 and second.text_at("field") == "against.periods"
+  })
+}
+
 fn set_up_customer(name: Str) -> Customer {
   titled = nearest.replace(`"periods"`, `"title":"rules of NAME","periods"`).replace("NAME", name)
   (owner, spare) = (enter(name, titled), log_in(name))
@@ -420,6 +520,8 @@ fn set_up_customer(name: Str) -> Customer {
 fn set_up_practicing_customer(name: Str) -> Customer {
   customer = set_up_customer(name)
   expect customer.people[0].post("/practice", nearest_in_disguise).status() == 200
+  fields = `"days":[1,2],"against":` + nearest_in_disguise
+  expect compare_rules(customer.people[0], nearest_in_disguise, fields).status() == 200
   customer
 }
 
@@ -430,17 +532,20 @@ const public_routes: List<access_test.Exception> = [
   :shared("GET /standings"),
 ]
 
-test "each route keeps players apart" with scenarios {
+test "each route keeps players apart" with scenarios, Referee = QuickComparisons {} {
   set_time_limit(5m)
   access_test.run(with_server, set_up_practicing_customer, public_routes)
 }
 
-test "no sequence of requests breaks a rule" (seed: request_search.Seed) with scenarios {
+test "no sequence of requests breaks a rule" (seed: request_search.Seed)
+    with scenarios, Referee = QuickComparisons {} {
   set_time_limit(5m)
-  request_search.run(with_server, seed, set_up_customer, except: ["POST /practice"])
+  request_search.run(with_server, seed, set_up_customer, except: [
+    "POST /practice", "POST /compare",
+  ])
 }
 
-test "nobody else can tell what Ann's rules are" with scenarios {
+test "nobody else can tell what Ann's rules are" with scenarios, Referee = QuickComparisons {} {
   set_time_limit(5m)
   two_worlds.run(with_server, worlds => {
     (ann, bo) = (enter("ann", nearest), enter("bo", nearest))
@@ -472,7 +577,8 @@ fn report_under(player: TestClient, rulebook: Str) -> Reply {
   report
 }
 
-test "nobody else can tell what Ann's report says, or which rules played her night" with scenarios {
+test "nobody else can tell what Ann's report says, or which rules played her night"
+    with scenarios, Referee = QuickComparisons {} {
   set_time_limit(5m)
   two_worlds.run(
     with_server,
@@ -497,7 +603,7 @@ fn practice_and_submit(player: TestClient, path: Str, rulebook: Str) -> Reply {
   player.put("/rulebook", rulebook)
 }
 
-test "nobody else can tell what Ann has practiced" with scenarios {
+test "nobody else can tell what Ann has practiced" with scenarios, Referee = QuickComparisons {} {
   set_time_limit(5m)
   two_worlds.run(
     with_server,

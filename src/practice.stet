@@ -36,7 +36,7 @@ data BuildingFacts is Json {
 fn describe_building(_: Anyone) -> BuildingFacts { BuildingFacts {} }
 
 // A day takes real work to play, so one player mustn't be able to keep the server busy with them.
-const practice_days = rate.Rate { name: "practice_days", n: 30, per: 1m }
+pub const practice_days = rate.Rate { name: "practice_days", n: 30, per: 1m }
 
 data PracticeDay is http.Query { day: u32 = 1 }
 

@@ -13,6 +13,8 @@ import ./waits { Waits }
 pub data QuickDays {}
 
 pub QuickDays is Referee {
+  forward compare
+
   fn play_house(self, seed: u64) -> (RepairNotice, Waits) {
     (repair_on(seed), one_wait(house_wait(seed)))
   }

@@ -1,6 +1,7 @@
-// Plays the nights' workdays. It's a port so that a test of crashes and races can skip the 46,800
-// seconds of each, and try many more faults.
+// Plays the workdays of nights and comparisons. It's a port so that a test can skip the 46,800
+// seconds of each, and try many more faults or requests.
 import cores
+import ./comparison { Comparison, Outcome, Trial }
 import ./day
 import ./report { RepairNotice, Report }
 import ./rulebook { Rulebook }
@@ -12,6 +13,8 @@ pub port Referee {
   play_house(seed: u64) pure -> (RepairNotice, Waits)
 
   play(rules: Rulebook, seed: u64) within forever -> played(Report) | interrupted
+
+  compare(rules: Rulebook, trials: [Trial]) within forever -> compared(Comparison) | interrupted
 }
 
 default Referee = FullDays {}
@@ -30,5 +33,15 @@ pub FullDays is Referee {
     claim if result is :played(made) { made == report.make(rules, workday.draw(seed)) }
 
     :played(cores.compute(() => report.make(rules, workday.draw(seed))) else return :interrupted)
+  }
+
+  // Each workday is computed apart, so that other players' work can get in between them.
+  fn compare(self, rules: Rulebook, trials: [Trial]) -> Referee.compare {
+    var outcomes = List<Outcome>()
+    for trial in trials {
+      outcomes.push(cores.compute(() => comparison.play(rules, trial)) else return :interrupted)
+    }
+
+    :compared(cores.compute(() => comparison.of(rules, outcomes)) else return :interrupted)
   }
 }
