@@ -1,6 +1,7 @@
 // The route that compares two rulebooks. It saves nothing.
 import error
 import json { Json }
+import time { Date }
 import server/http { Request, SignedIn }
 import server/rate
 import server/verbs { Verbs }
@@ -10,7 +11,7 @@ import ./practice
 import ./referee { Referee }
 import ./rulebook { Rulebook }
 import ./state { database, State }
-import ./workday
+import ./workday { Workday }
 
 pub fn add_routes(edit router: http.Router<Text>) {
   // This counts as a write because it spends the caller's allowance.
@@ -18,10 +19,19 @@ pub fn add_routes(edit router: http.Router<Text>) {
   router.write("POST /compare", compare)
 }
 
-pub data Wanted is Json { rulebook: Rulebook, days: Days, against: Rulebook? = none }
+pub data Wanted { rulebook: Rulebook, against: Rulebook?, days: Days?, nights: Nights? }
+  where (days is none) != (nights is none), "must have either days or nights"
+
+Wanted is Json
+
+const max_workdays = 10
 
 pub type Days = List<u32>
-  where 1 <= it.size <= 10, "must have 1 to 10 days",
+  where 1 <= it.size <= max_workdays, "must have 1 to 10 days",
+    Set.of(it).size == it.size, "must have no repeats"
+
+pub type Nights = List<Date>
+  where 1 <= it.size <= max_workdays, "must have 1 to 10 dates",
     Set.of(it).size == it.size, "must have no repeats"
 
 fn compare(caller: SignedIn<Text>, request: Request, wanted: Wanted) -> Comparison {
@@ -33,12 +43,39 @@ fn compare(caller: SignedIn<Text>, request: Request, wanted: Wanted) -> Comparis
 }
 
 pub fn trials_for(state: State, caller: SignedIn<Text>, wanted: Wanted) -> List<Trial> {
-  wanted.days.map(day => practice_trial(state, caller, day, wanted.against))
+  if wanted.days is some(days) {
+    return days.map(day => practice_trial(state, caller, day, wanted.against))
+  }
+
+  dates = wanted.nights else panic("a request has days or nights")
+  dates.map(date => night_trial(state, caller, date, wanted.against))
 }
 
 fn practice_trial(state: State, caller: SignedIn<Text>, day: u32, given: Rulebook?) -> Trial {
   (against, against_rules) = opponent(given, access.own_rulebook(state, caller)?.1)
-  Trial { day, workday: workday.draw(day), against, against_rules }
+  Trial { occasion: :practice(day), workday: workday.draw(day), against, against_rules }
+}
+
+fn night_trial(state: State, caller: SignedIn<Text>, date: Date, given: Rulebook?) -> Trial {
+  played = finished_workday(state, date)
+  rivals = rival_penalties(state, caller.id, date)
+  (against, against_rules) = opponent(given, access.own_report(state, caller, date)?.1)
+  Trial { occasion: :night(date, rivals), workday: played, against, against_rules }
+}
+
+// Returns the workday that the league played on a night.
+pub fn finished_workday(state: State, date: Date) -> Workday {
+  night = error.found(state.nights.get(date))
+  if not state.is_finished(date) {
+    fail error.conflict("that night is still being played", code: "not_played_yet")
+  }
+
+  workday.draw(night.secret_seed())
+}
+
+fn rival_penalties(state: State, player: Str, date: Date) -> List<Int> {
+  others = state.entries.all().under(date).to_list().filter((((_, id), _)) => id != player)
+  others.map(((_, entry)) => entry.played_waits().penalty)
 }
 
 fn opponent(given: Rulebook?, own: Rulebook?) -> (Rulebook, Origin) {

@@ -1,10 +1,12 @@
 // What a player is told about two rulebooks that have played the same workdays.
 import json { Json }
+import time { Date }
 import ./clock { WallTime }
 import ./day { Played }
 import ./dispatch { RuleIndex }
 import ./report { RepairNotice }
 import ./rulebook { Rulebook }
+import ./score
 import ./story { Story }
 import ./tower { Floor }
 import ./trip { Trip }
@@ -12,7 +14,22 @@ import ./waits { Waits }
 import ./workday { Workday }
 
 // A workday to try a rulebook on, and the rules that it's up against there.
-pub data Trial { day: u32, workday: Workday, against: Rulebook, against_rules: Origin }
+pub data Trial { occasion: Occasion, workday: Workday, against: Rulebook, against_rules: Origin }
+
+// `rivals` has the other players' penalties on that night.
+pub type Occasion = practice(day: u32) | night(date: Date, rivals: List<Int>)
+
+fn Occasion.day(self) -> u32? {
+  if self is :practice(number) { number } else { none }
+}
+
+fn Occasion.date(self) -> Date? {
+  if self is :night(date, _) { date } else { none }
+}
+
+fn Occasion.rank(self, penalty: Int) -> Int? {
+  if self is :night(_, rivals) { score.rank(penalty, rivals) } else { none }
+}
 
 pub type Origin = given | own | house
 
@@ -39,18 +56,21 @@ pub data Comparison is Json {
   cars_sent: List<List<Int>>,
 }
 
+// A practice day has a `day`, and a night has a `date` and a `rank`.
 pub data Row {
-  day: u32,
+  day: u32?,
+  date: Date?,
   repair: RepairNotice,
   rulebook: Waits,
   against: Waits,
   against_rules: Origin,
+  rank: Int?,
 }
 
 pub data Total { rulebook: Waits, against: Waits }
 pub data HourTotal { from: WallTime, rulebook: Waits, against: Waits }
 pub data FloorTotal { floor: Floor, rulebook: Waits, against: Waits }
-pub data Unluckiest { day: u32, story: Story }
+pub data Unluckiest { day: u32?, date: Date?, story: Story }
 
 // The outcomes have to come from playing this rulebook.
 pub fn of(rulebook: Rulebook, outcomes: [Outcome]) -> Comparison {
@@ -73,12 +93,15 @@ pub fn of(rulebook: Rulebook, outcomes: [Outcome]) -> Comparison {
 }
 
 fn Outcome.row(self) -> Row {
+  tried = waits.of(@rulebook.trips)
   Row {
-    day: @trial.day,
+    day: @trial.occasion.day(),
+    date: @trial.occasion.date(),
     repair: report.repair_notice(@trial.workday),
-    rulebook: waits.of(@rulebook.trips),
+    rulebook: tried,
     against: waits.of(@against.trips),
     against_rules: @trial.against_rules,
+    rank: @trial.occasion.rank(tried.penalty),
   }
 }
 
@@ -102,7 +125,11 @@ fn unluckiest(rulebook: Rulebook, outcomes: [Outcome]) -> Unluckiest {
   trips = outcomes.map(outcome => report.unluckiest(outcome.rulebook.trips))
   worst = trips.find_max_by(trip => trip.wait()) else panic("there's at least one workday")
   trial = outcomes[worst].trial
-  Unluckiest { day: trial.day, story: story.tell(trips[worst], rulebook, trial.workday) }
+  Unluckiest {
+    day: trial.occasion.day(),
+    date: trial.occasion.date(),
+    story: story.tell(trips[worst], rulebook, trial.workday),
+  }
 }
 
 fn cars_sent(rulebook: Rulebook, senders: [RuleIndex]) -> List<List<Int>> {

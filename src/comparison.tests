@@ -11,7 +11,7 @@ fn all_day(rules: Str) -> Rulebook {
 }
 
 fn outcome_on(number: u32, workday: Workday, rulebook: Rulebook, against: Rulebook) -> Outcome {
-  play(rulebook, Trial { day: number, workday, against, against_rules: :given })
+  play(rulebook, Trial { occasion: :practice(number), workday, against, against_rules: :given })
 }
 
 fn on_days(days: [u32], rulebook: Rulebook, against: Rulebook) -> Comparison {

@@ -28,8 +28,8 @@ claim never uses private_rows.read_as except [
   access.rulebook_for,
 ]
 
-// A night's seed is read only to play a turn.
-claim never uses state.Night.secret_seed except [nightly.rules_and_seed]
+// A night's seed is read only to play a turn, or to replay a night that has finished.
+claim never uses state.Night.secret_seed except [nightly.rules_and_seed, compare.finished_workday]
 
 // Nobody is signed up unless the join code has admitted them. package.stet rules out the library's
 // other ways to add a member.

@@ -428,6 +428,7 @@ fn column(compared: Reply, field: Str) -> List<Text> {
 }
 
 const ten_days = `"days":[1,2,3,4,5,6,7,8,9,10]`
+const first_night = `"nights":["2027-03-01"]`
 
 test "on practice days, rules are compared with those given, or else one's own, or the house's"
     with scenarios {
@@ -457,12 +458,116 @@ test "on practice days, rules are compared with those given, or else one's own, 
   })
 }
 
+// Ann, Bo and Cy come third, first and second on Monday, and Ann changes her rules for Tuesday.
+fn play_two_nights() -> [TestClient; 3] {
+  players = [enter("ann", no_rules), enter("bo", house_rulebook()), enter("cy", nearest)]
+  pass_night()
+  expect places(anonymous().get("/nights/2027-03-01"), "results") == ["1 bo", "2 cy", "3 ann"]
+  expect players[0].put("/rulebook", nearest).status() == 200
+  pass_night()
+  players
+}
+
+test "nights are replayed against the rules that played them, and nothing changes" with scenarios {
+  with_server(() => {
+    ann = play_two_nights()[0]
+    nights = ["/nights/2027-03-02", "/nights/2027-03-01"]
+    paths = nights.flat_map(night => ["{night}", "{night}/report"]) + ["/standings", "/rulebook"]
+    (pages, rows) = (paths.map(path => ann.get(path).body), stored_rows())
+
+    compared = compare_rules(ann, house_rulebook(), `"nights":["2027-03-02","2027-03-01"]`)
+    expect column(compared, "date") == [`"2027-03-02"`, `"2027-03-01"`]
+    expect column(compared, "against_rules") == [`"own"`, `"own"`]
+    expect column(compared, "against")
+      == nights.map(night => ann.get("{night}/report").json_at("report.waits"))
+    expect column(compared, "rulebook")
+      == nights.map(night => ann.get(night).json_at("night.house"))
+    expect column(compared, "repair") == nights.map(night => ann.get(night).json_at("night.repair"))
+    expect column(compared, "rank") == ["1", "1"] and not compared.body.contains(`"day"`)
+
+    worst_night = ann.get("/nights/{compared.text_at("unluckiest.date")}")
+    expect worst_night.int_at("night.house.longest_wait")
+      == compared.int_at("unluckiest.story.wait")
+    expect paths.map(path => ann.get(path).body) == pages and stored_rows() == rows
+  })
+}
+
+test "a replay is ranked among the other players who are still there" with scenarios {
+  with_server(() => {
+    [_, bo, cy] = play_two_nights()
+    tried = compare_rules(bo, nearest, first_night)
+    expect column(tried, "rulebook")
+      == [cy.get("/nights/2027-03-01/report").json_at("report.waits")]
+    expect column(tried, "rank") == ["1"]
+
+    di = enter("di", rush_hours())
+    newcomer = compare_rules(di, nearest, first_night)
+    expect column(newcomer, "against_rules") == [`"house"`] and column(newcomer, "rank") == ["2"]
+
+    expect leave(bo).status() == 204
+    wait(3s)  // His rows are erased in the background.
+    expect column(compare_rules(di, nearest, first_night), "rank") == ["1"]
+  })
+}
+
+test "replaying a night with the rules that played it gives the published waits and rank"
+    with scenarios {
+  with_server(() => {
+    rulebooks = Map.of_pairs([
+      ("ann", "{nearest}"),
+      ("bo", rush_hours()),
+      ("cy", "{nearest}"),
+      ("di", "{emptiest}"),
+    ])
+    for name, rules in rulebooks { _ = enter(name, rules) }
+    pass_night()
+    start([])
+
+    night = anonymous().get("/nights/2027-03-01")
+    for place in 0..rulebooks.size {
+      name = night.text_at("results.{place}.name")
+      player = log_in(name)
+      expect player.put("/rulebook", no_rules).status() == 200
+      replayed = compare_rules(player, rulebooks[name], first_night)
+      expect column(replayed, "rulebook") == [night.json_at("results.{place}.waits")]
+      expect column(replayed, "rank") == [night.json_at("results.{place}.rank")]
+      expect column(replayed, "against") == column(replayed, "rulebook")
+      expect replayed.json_at("unluckiest.story")
+        == player.get("/nights/2027-03-01/report").json_at("report.unluckiest")
+    }
+  })
+}
+
+test "a night can't be replayed until its last turn is played, and the first bad date decides"
+    with scenarios {
+  with_server(() => {
+    players = [enter("ann", nearest), enter("bo", nearest)]
+    pass_night()
+    Referee.play.answer_next(:interrupted)
+    skip_to_midnight()
+    path = "/nights/2027-03-02/report"
+    expect becomes_true(10s, () => players.any(player => player.get(path).status() == 200))
+
+    for player in players {
+      unfinished =
+        compare_rules(player, nearest, `"nights":["2027-03-01","2027-03-02","2027-03-03"]`)
+      expect unfinished.status() == 409 and unfinished.text_at("error") == "not_played_yet"
+      undrawn = compare_rules(player, nearest, `"nights":["2027-03-01","2027-03-03","2027-03-02"]`)
+      expect undrawn.status() == 404
+    }
+
+    wait(5m)
+    expect compare_rules(players[0], nearest, `"nights":["2027-03-02"]`).status() == 200
+  })
+}
+
 test "each workday of a comparison uses a practice day, and a refused one uses none"
     with scenarios {
   with_server(() => {
     (ann, bo) = (sign_up("ann"), sign_up("bo"))
     for _ in 0..2 { expect compare_rules(ann, nearest, ten_days).status() == 200 }
     expect compare_rules(ann, nearest, `"days":[1,1]`).status() == 400
+    expect compare_rules(ann, nearest, first_night).status() == 404
     expect ann.post("/practice", nearest).status() == 200
     expect compare_rules(ann, nearest, ten_days).status() == 429
     expect compare_rules(ann, nearest, ten_days.replace(",10", "")).status() == 200
@@ -470,6 +575,7 @@ test "each workday of a comparison uses a practice day, and a refused one uses n
     expect compare_rules(bo, nearest, `"days":[1]`).status() == 200
 
     expect compare_rules(ann, nearest, `"days":[]`).status() == 400
+    expect compare_rules(ann, nearest, first_night).status() == 404
     wait(61s)
     expect compare_rules(ann, nearest, `"days":[0,4294967295]`).status() == 200
   })
@@ -497,12 +603,20 @@ test "a comparison needs a token, good rulebooks and one list of 1 to 10 differe
       `"days":[1,1]`,
       `"days":[1,2,1]`,
       `"days":[-1]`,
+      `"days":[1],"nights":["2027-03-01"]`,
+      `"days":[1],"nights":[]`,
+      `"nights":[]`,
+      `"nights":["2027-03-01","2027-03-01"]`,
+      `"nights":["2027-02-30"]`,
     ]
     for fields in bad_lists { expect compare_rules(ann, nearest, fields).status() == 400 }
 
+    eleven = json.encode(List.filled_by(11, index => "2027-03-{10 + index}"))
+    expect compare_rules(ann, nearest, `"nights":` + eleven).status() == 400
+
     first = compare_rules(ann, `{"periods":[]}`, `"days":[1]`)
     expect first.status() == 400 and first.text_at("field") == "rulebook.periods"
-    second = compare_rules(ann, nearest, `"days":[1],"against":{"periods":[]}`)
+    second = compare_rules(ann, nearest, first_night + `,"against":{"periods":[]}`)
     expect second.status() == 400 and second.text_at("field") == "against.periods"
   })
 }
@@ -520,8 +634,10 @@ fn set_up_customer(name: Str) -> Customer {
 fn set_up_practicing_customer(name: Str) -> Customer {
   customer = set_up_customer(name)
   expect customer.people[0].post("/practice", nearest_in_disguise).status() == 200
-  fields = `"days":[1,2],"against":` + nearest_in_disguise
-  expect compare_rules(customer.people[0], nearest_in_disguise, fields).status() == 200
+  for fields in [`"days":[1,2],"against":` + nearest_in_disguise, "{first_night}"] {
+    expect compare_rules(customer.people[0], nearest_in_disguise, fields).status() == 200
+  }
+
   customer
 }
 
@@ -554,6 +670,8 @@ test "nobody else can tell what Ann's rules are" with scenarios, Referee = Quick
       outsiders: [bo, anonymous()],
       () => ann.put("/rulebook", emptiest),
     )
+
+    expect compare_rules(bo, nearest, `"days":[1]`).status() == 200
   })
 }
 
@@ -591,6 +709,7 @@ test "nobody else can tell what Ann's report says, or which rules played her nig
         () => report_under(ann, nearest_in_disguise),
       )
 
+      expect compare_rules(bo, nearest, first_night).status() == 200
       worlds.also_get(["/nights/2027-03-01", "/nights/2027-03-01/report"])
     },
     except: ["POST /practice"],
@@ -620,6 +739,8 @@ test "nobody else can tell what Ann has practiced" with scenarios, Referee = Qui
       for path in ["/practice?day=7", "/practice?day=8"] {
         for rules in [nearest, emptiest] { expect bo.post(path, rules).status() == 200 }
       }
+
+      expect compare_rules(bo, emptiest, `"days":[7,8]`).status() == 200
     },
     except: ["POST /practice"],
   )
@@ -637,6 +758,9 @@ test "a night's seed is in no reply" with scenarios {
       reply = ann.get(path)
       expect reply.status() == 200 and not reply.contains(seed)
     }
+
+    replayed = compare_rules(ann, nearest, first_night)
+    expect replayed.status() == 200 and not replayed.contains(seed)
   })
 }
 

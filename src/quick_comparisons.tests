@@ -25,7 +25,11 @@ pub QuickComparisons is Referee {
       total: Total { rulebook: ignored, against: ignored },
       by_hour: [],
       by_floor: [],
-      unluckiest: Unluckiest { day: 1, story: Story { name, from: 0, to: 1, wait: 0, lines: [] } },
+      unluckiest: Unluckiest {
+        day: none,
+        date: none,
+        story: Story { name, from: 0, to: 1, wait: 0, lines: [] },
+      },
       cars_sent: [],
     })
   }
@@ -33,5 +37,5 @@ pub QuickComparisons is Referee {
 
 fn describe(trial: Trial) -> Text {
   repair = json.encode(report.repair_notice(trial.workday))
-  "{trial.day} {repair} {trial.against_rules} {json.encode(trial.against)}"
+  "{trial.occasion} {repair} {trial.against_rules} {json.encode(trial.against)}"
 }
