@@ -13,10 +13,19 @@ import ./rulebook { Rulebook }
 import ./state { database, State }
 import ./workday { Workday }
 
+const limits = http.Options {
+  max_body: 513 * 1024,  // Two of the largest rulebooks fit, with a list of workdays.
+
+  // The slowest comparison takes about ten seconds, and longer if it shares the cores with others.
+  // The referee lets other requests run meanwhile.
+  cpu: 60s,
+  time_limit: 10m,
+}
+
 pub fn add_routes(edit router: http.Router<Text>) {
   // This counts as a write because it spends the caller's allowance.
   // allow(mass-assignment): these rulebooks are only played.
-  router.write("POST /compare", compare)
+  router.with(limits, group => group.write("POST /compare", compare))
 }
 
 pub data Wanted { rulebook: Rulebook, against: Rulebook?, days: Days?, nights: Nights? }

@@ -631,10 +631,20 @@ fn set_up_customer(name: Str) -> Customer {
   Customer { people: [owner], leavers: [(spare, spare.new_request("POST", "/logout", ""))] }
 }
 
+// So that even the first customer has two nights to replay.
+fn with_server_on_tuesday(scenario: fn()) {
+  with_server(() => {
+    wait(10s)
+    pass_night()
+    scenario()
+  })
+}
+
 fn set_up_practicing_customer(name: Str) -> Customer {
   customer = set_up_customer(name)
   expect customer.people[0].post("/practice", nearest_in_disguise).status() == 200
-  for fields in [`"days":[1,2],"against":` + nearest_in_disguise, "{first_night}"] {
+  two_nights: Text = `"nights":["2027-03-01","2027-03-02"]`
+  for fields in [`"days":[1,2],"against":` + nearest_in_disguise, two_nights] {
     expect compare_rules(customer.people[0], nearest_in_disguise, fields).status() == 200
   }
 
@@ -650,7 +660,7 @@ const public_routes: List<access_test.Exception> = [
 
 test "each route keeps players apart" with scenarios, Referee = QuickComparisons {} {
   set_time_limit(5m)
-  access_test.run(with_server, set_up_practicing_customer, public_routes)
+  access_test.run(with_server_on_tuesday, set_up_practicing_customer, public_routes)
 }
 
 test "no sequence of requests breaks a rule" (seed: request_search.Seed)

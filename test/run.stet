@@ -4,6 +4,7 @@
 import exec
 import json { Json }
 import settings
+import tasks
 import unix
 import web
 
@@ -39,17 +40,49 @@ fn start() -> exec.Child {
   server
 }
 
-fn main() {
-  url = settings.url("URL") else panic("URL isn't set")
-  var api = web.Client { site: web.site(url) }, server = start()
-  login = Login { name: "ann", password: "a long password" }
+fn join(url: Url, name: Str) -> web.Client {
+  var api = web.Client { site: web.site(url), timeout: 5m }
+  login = Login { name, password: "a long password" }
   token = api.post_json<Joined>("/join", json.encode(login)).token
   api.auth = web.bearer_from_secret(copy token, url)
+  api
+}
+
+// Returns how long it took to play ten days, with 256 KiB of the slowest rules on each side.
+fn compare_slowly(api: web.Client) -> Duration {
+  rulebook = largest_rulebook().pad_end(256 * 1024)
+  body: Text = "\{\"rulebook\":{rulebook},\"against\":{rulebook},\"days\":[1,2,3,4,5,6,7,8,9,10]}"
+  started = Clock.monotonic()
+  if api.post("/compare", :json(body)).json().at("tied").int() != 10 { panic("a day is missing") }
+  Clock.monotonic() - started
+}
+
+// Practices for two seconds or so, and returns the longest that a reply took.
+fn practice_quickly(api: web.Client) -> Duration {
+  nearest = `{"periods":[{"from":"07:00","rules":[{"pick":"nearest"}]}]}`
+  var longest = 0s
+  for _ in 0..10 {
+    _ = tasks.sleep(200ms)
+    started = Clock.monotonic()
+    _ = api.post("/practice", :json(nearest))
+    longest = max(longest, Clock.monotonic() - started)
+  }
+
+  longest
+}
+
+fn main() {
+  url = settings.url("URL") else panic("URL isn't set")
+  var server = start()
+  (api, other) = (join(url, "ann"), join(url, "bo"))
   rulebook = largest_rulebook()
 
   report = api.post("/practice", :json(rulebook)).json()
   waits = report.at("waits")
   if waits.at("waiting").int() != waits.at("passengers").int() { panic("a passenger is missing") }
+
+  (slow, quick) = tasks.all(() => compare_slowly(api), () => practice_quickly(other))
+  if quick > slow / 2 { panic("a comparison held up another player") }
 
   // The rulebook is really on the disk.
   saved = api.request("/rulebook", web.Request { method: "PUT", body: :json(rulebook) })
