@@ -4,11 +4,13 @@ import json { Json }
 import time { Date }
 import server/http { Request, SignedIn }
 import server/rate
+import server/saved_state
 import server/verbs { Verbs }
 import ./access
 import ./comparison { Comparison, Origin, Trial }
 import ./practice
 import ./referee { Referee }
+import ./results
 import ./rulebook { Rulebook }
 import ./state { database, State }
 import ./workday { Workday }
@@ -28,22 +30,32 @@ pub fn add_routes(edit router: http.Router<Text>) {
   router.with(limits, group => group.write("POST /compare", compare))
 }
 
-pub data Wanted { rulebook: Rulebook, against: Rulebook?, days: Days?, nights: Nights? }
+data Wanted { rulebook: Rulebook, against: Rulebook?, days: Days?, nights: Nights? }
   where (days is none) != (nights is none), "must have either days or nights"
 
 Wanted is Json
 
 const max_workdays = 10
 
-pub type Days = List<u32>
+type Days = List<u32>
   where 1 <= it.size <= max_workdays, "must have 1 to 10 days",
     Set.of(it).size == it.size, "must have no repeats"
 
-pub type Nights = List<Date>
+type Nights = List<Date>
   where 1 <= it.size <= max_workdays, "must have 1 to 10 dates",
     Set.of(it).size == it.size, "must have no repeats"
 
 fn compare(caller: SignedIn<Text>, request: Request, wanted: Wanted) -> Comparison {
+  // So a comparison changes nothing that's stored.
+  claim never uses saved_state.Store except [saved_state.Store.state]
+
+  // The caller pays only once every workday has been found, and nothing is played until then.
+  claim before rate.enforce(_, player, _) {
+    player == caller.id and saved_state.Database.read returned _
+  }
+
+  claim before Referee.compare(rules, _) { rules == wanted.rulebook and rate.enforce returned _ }
+
   trials = database.read(request, state => trials_for(state, caller, wanted))
   rate.enforce(practice.practice_days, caller.id, trials.size)
   :compared(compared) = Referee.compare(wanted.rulebook, trials)
@@ -51,7 +63,7 @@ fn compare(caller: SignedIn<Text>, request: Request, wanted: Wanted) -> Comparis
   compared
 }
 
-pub fn trials_for(state: State, caller: SignedIn<Text>, wanted: Wanted) -> List<Trial> {
+fn trials_for(state: State, caller: SignedIn<Text>, wanted: Wanted) -> List<Trial> {
   if wanted.days is some(days) {
     return days.map(day => practice_trial(state, caller, day, wanted.against))
   }
@@ -60,31 +72,35 @@ pub fn trials_for(state: State, caller: SignedIn<Text>, wanted: Wanted) -> List<
   dates.map(date => night_trial(state, caller, date, wanted.against))
 }
 
-fn practice_trial(state: State, caller: SignedIn<Text>, day: u32, given: Rulebook?) -> Trial {
+pub fn practice_trial(state: State, caller: SignedIn<Text>, day: u32, given: Rulebook?) -> Trial {
   (against, against_rules) = opponent(given, access.own_rulebook(state, caller)?.1)
   Trial { occasion: :practice(day), workday: workday.draw(day), against, against_rules }
 }
 
-fn night_trial(state: State, caller: SignedIn<Text>, date: Date, given: Rulebook?) -> Trial {
+pub fn night_trial(state: State, caller: SignedIn<Text>, date: Date, given: Rulebook?) -> Trial {
+  claim if succeeds {
+    state.is_finished(date)
+      and state.nights.row(date) is some(night)
+      and result.workday == workday.draw(night.secret_seed())
+      and result.occasion == :night(date, results.rival_penalties(state, caller.id, date))
+  }
+
   played = finished_workday(state, date)
-  rivals = rival_penalties(state, caller.id, date)
+  rivals = results.rival_penalties(state, caller.id, date)
   (against, against_rules) = opponent(given, access.own_report(state, caller, date)?.1)
   Trial { occasion: :night(date, rivals), workday: played, against, against_rules }
 }
 
 // Returns the workday that the league played on a night.
 pub fn finished_workday(state: State, date: Date) -> Workday {
+  claim succeeds == (state.nights.row(date) is not none and state.is_finished(date))
+
   night = error.found(state.nights.get(date))
   if not state.is_finished(date) {
     fail error.conflict("that night is still being played", code: "not_played_yet")
   }
 
   workday.draw(night.secret_seed())
-}
-
-fn rival_penalties(state: State, player: Str, date: Date) -> List<Int> {
-  others = state.entries.all().under(date).to_list().filter((((_, id), _)) => id != player)
-  others.map(((_, entry)) => entry.played_waits().penalty)
 }
 
 fn opponent(given: Rulebook?, own: Rulebook?) -> (Rulebook, Origin) {

@@ -37,6 +37,9 @@ pub type Origin = given | own | house
 pub type Outcome { trial: Trial, rulebook: Played, against: Played }
 
 pub fn play(rulebook: Rulebook, trial: Trial) -> Outcome {
+  claim result.trial == trial and result.rulebook == day.play(rulebook, trial.workday)
+  claim result.against == day.play(trial.against, trial.workday)
+
   Outcome {
     trial,
     rulebook: day.play(rulebook, trial.workday),
@@ -76,6 +79,10 @@ pub data Unluckiest { day: u32?, date: Date?, story: Story }
 pub fn of(rulebook: Rulebook, outcomes: [Outcome]) -> Comparison {
   require not outcomes.is_empty()
 
+  claim result.workdays.size == outcomes.size
+  claim every i, row in result.workdays { row == outcomes[i].row() }
+  claim result.won + result.lost + result.tied == outcomes.size
+
   workdays = outcomes.map(outcome => outcome.row())
   trips = outcomes.flat_map(outcome => outcome.rulebook.trips)
   against = outcomes.flat_map(outcome => outcome.against.trips)
@@ -92,7 +99,12 @@ pub fn of(rulebook: Rulebook, outcomes: [Outcome]) -> Comparison {
   }
 }
 
-fn Outcome.row(self) -> Row {
+pub fn Outcome.row(self) -> Row {
+  claim result.rulebook == waits.of(@rulebook.trips) and result.against == waits.of(@against.trips)
+  claim if @trial.occasion is :night(_, rivals) {
+    result.rank == score.rank(result.rulebook.penalty, rivals)
+  }
+
   tried = waits.of(@rulebook.trips)
   Row {
     day: @trial.occasion.day(),

@@ -1,8 +1,11 @@
-// Proves that no GET depends on another player's rulebooks or reports. Nothing calls this code.
+// Proves that no GET or comparison depends on another player's rulebooks or reports. Nothing calls
+// this code.
 import error
 import time { Date }
 import server/http { SignedIn }
 import server/private_rows { Private }
+import ./compare
+import ./comparison { Trial }
 import ./report { Report }
 import ./results { LeagueTable, NightList, NightReport, NightResults, Wanted }
 import ./rulebook { Rulebook }
@@ -18,6 +21,7 @@ type Reply =
   | report(NightReport)
   | standings(LeagueTable)
   | rulebook(Submission)
+  | trial(Trial)
   | refused(error.Error)
 
 fn reply_to(state: State, caller: SignedIn<Text>, get: Get) -> Reply fails nothing {
@@ -75,5 +79,56 @@ pub fn others_rulebooks_change_no_reply(
   }
 
   after = reply_to(state, caller, get)
+  proof_only(identical(before, after))
+}
+
+pub type Secret = rulebook(Rulebook?) | report(Report?)
+
+fn change_secret(edit state: State, key: (Text, Date), secret: Secret) {
+  match secret {
+    :rulebook(some(row)) => state.rulebooks.put(key, Private(key.0, row))
+    :rulebook(none) => state.rulebooks.remove(key)
+    :report(some(row)) => state.reports.put(key, Private(key.0, row))
+    :report(none) => state.reports.remove(key)
+  }
+}
+
+// A comparison takes nothing from the store but a trial for each of its workdays.
+pub fn others_secrets_change_no_practice_trial(
+  edit state: State,
+  caller: SignedIn<Text>,
+  day: u32,
+  given: Rulebook?,
+  key: (Text, Date),
+  other: Secret,
+) -> ProofOnly<Bool> fails nothing {
+  claim result
+
+  if key.0 == caller.id { return proof_only(true) }
+  before = compare.practice_trial(state, caller, day, given)
+  change_secret(edit state, key, other)
+  after = compare.practice_trial(state, caller, day, given)
+  proof_only(identical(before, after))
+}
+
+fn replay(state: State, caller: SignedIn<Text>, date: Date, given: Rulebook?) -> Reply
+    fails nothing {
+  :trial(compare.night_trial(state, caller, date, given) catch refusal { return :refused(refusal) })
+}
+
+pub fn others_secrets_change_no_night_trial(
+  edit state: State,
+  caller: SignedIn<Text>,
+  date: Date,
+  given: Rulebook?,
+  key: (Text, Date),
+  other: Secret,
+) -> ProofOnly<Bool> fails nothing {
+  claim result
+
+  if key.0 == caller.id { return proof_only(true) }
+  before = replay(state, caller, date, given)
+  change_secret(edit state, key, other)
+  after = replay(state, caller, date, given)
   proof_only(identical(before, after))
 }

@@ -37,8 +37,16 @@ pub FullDays is Referee {
 
   // Each workday is computed apart, so that other players' work can get in between them.
   fn compare(self, rules: Rulebook, trials: [Trial]) -> Referee.compare {
+    claim if result is :compared(made) {
+      made.workdays.size == trials.size
+        and every i, row in made.workdays { row == comparison.play(rules, trials[i]).row() }
+    }
+
     var outcomes = List<Outcome>()
-    for trial in trials {
+    for done, trial in trials {
+      invariant outcomes.size == done
+      invariant every i, outcome in outcomes { outcome == comparison.play(rules, trials[i]) }
+
       outcomes.push(cores.compute(() => comparison.play(rules, trial)) else return :interrupted)
     }
 

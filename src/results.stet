@@ -9,7 +9,7 @@ import ./report { RepairNotice, Report }
 import ./rulebook { Rulebook }
 import ./score { Seconds }
 import ./standings { Penalties, Player, Standing }
-import ./state { database, Night, State }
+import ./state { database, Entry, Night, State }
 import ./waits { Waits }
 
 pub fn add_routes(edit router: http.Router<Text>) {
@@ -83,6 +83,12 @@ fn placings(state: State, date: Date) -> List<Placing> {
     row.rank == 1 + result.count(other => other.waits.penalty < row.waits.penalty)
   }
 
+  claim every row in result {
+    row.rank
+      == 1
+        + state.entries.all().under(date).values().count(entry => beats(entry, row.waits.penalty))
+  }
+
   claim every i in 1..result.size { result[i - 1].rank <= result[i].rank }
 
   entries = state.entries.all().under(date).values()
@@ -98,6 +104,38 @@ fn placings(state: State, date: Date) -> List<Placing> {
   }
 
   placed.sorted_by(placing => (placing.rank, placing.name[..]))
+}
+
+spec fn beats(entry: Entry, penalty: Int) -> Bool {
+  entry.waits is some(other) and other.penalty < penalty
+}
+
+// Returns the penalties of everyone but this player, on a night that has finished.
+pub fn rival_penalties(state: State, player: Str, date: Date) -> List<Int> {
+  // Among these, the player's own result takes the place that was published for it.
+  claim if state.entries.row((date, player))?.waits is some(own) {
+    score.rank(own.penalty, result)
+      == 1 + state.entries.all().under(date).values().count(entry => beats(entry, own.penalty))
+  }
+
+  rows = state.entries.all().under(date).to_list()
+  prove every (key, entry) in rows { key.0 == date and state.entries.row(key) == entry }
+  prove if state.entries.all().under(date).values() returns entries {
+    rows.map(row => row.1) == entries
+  }
+
+  others = rows.filter((((_, id), _)) => id != player)
+  penalties = others.map(((_, entry)) => entry.played_waits().penalty)
+  prove if state.entries.row((date, player))?.waits is some(own) {
+    penalties.count(other => other < own.penalty) == others.count(row => beats(row.1, own.penalty))
+  }
+
+  prove if state.entries.row((date, player))?.waits is some(own) {
+    others.count(row => beats(row.1, own.penalty))
+      == rows.map(row => row.1).count(entry => beats(entry, own.penalty))
+  }
+
+  penalties
 }
 
 pub data NightReport is Json { date: Date, report: Report, rulebook: Rulebook }
