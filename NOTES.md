@@ -60,3 +60,5 @@ None.
   minute, and each workday of a comparison is one of those. A rulebook may take 256 KiB, and its
   title 200 bytes. A comparison's body may take 513 KiB, so that two rulebooks fit.
 - In a comparison, a `days`, `nights` or `against` that's null counts as left out.
+- A comparison that an overloaded server can't finish in ten minutes fails, and has still used its
+  practice days.

@@ -25,6 +25,7 @@ It listens on `HOST`:`PORT` (127.0.0.1:8080), and keeps its data in the folder `
 | `POST /logout`, `DELETE /me` | a player | Ends the session, or erases the account |
 | `GET /building` | anyone | The building's figures, and the house rules to beat |
 | `POST /practice?day=1` | a player | Plays the rulebook in the body on a numbered practice day, and returns the report |
+| `POST /compare` | a player | [Compares two rulebooks](#comparing-rules) on up to ten practice days or finished nights |
 | `PUT /rulebook`, `GET /rulebook` | a player | Their rulebook, which plays every night until they replace it |
 | `GET /nights?limit=30` | anyone | The nights, newest first. Pass a page's `next` as `from` |
 | `GET /nights/2027-03-01` | anyone | Everyone's waiting times and rank on that workday |
@@ -76,6 +77,44 @@ Each second, each rule in turn is offered the calls, oldest first. A call keeps 
 answered, a higher rule takes it over, the car fills up or is taken out, or a new period begins.
 **A call that no rule finds a car for just stays lit.** A car keeps going one way while it has stops
 that way, and passes calls that it wasn't given.
+
+## Comparing rules
+
+Good rulebooks score within about a second of each other, so one day can mislead. After the commands
+under "Running it", this tries the house rules with their cars spread out against the Rush hours
+that Ann submitted. They lose on day 1, and win the next nine.
+
+    curl 127.0.0.1:8080/compare -H "Authorization: Bearer $TOKEN" --json '{
+      "days": [1, 2, 3, 4, 5, 6, 7, 8, 9, 10],
+      "rulebook": {"periods": [{
+        "from": "07:00",
+        "cars": [{"parking": 0}, {"parking": 5}, {"parking": 8}, {"parking": 13}],
+        "rules": [
+          {"cars": {"status": ["idle", "approaching"]}, "pick": "nearest"},
+          {"pick": "fewest_stops"}
+        ]
+      }]}
+    }'
+
+| In the request | Meaning |
+|-|-|
+| `rulebook` | The rules to try |
+| `days` or `nights` | 1 to 10 different practice days, or dates of finished nights, such as `["2027-03-01"]`. A night may be from before you joined |
+| `against` | A second rulebook. If it's left out, your own is used: the newest on a practice day, and on a night the one that played it for you. Where you have none, the house rules are |
+
+| In the reply | Meaning |
+|-|-|
+| `workdays` | A row for each, with its `day` or `date`, its `repair`, the waits of `rulebook` and of `against`, and `against_rules`: `"given"`, `"own"` or `"house"`. A night also has the `rank` that `rulebook` would have taken among the other players |
+| `won`, `lost`, `tied` | On how many workdays the penalty of `rulebook` was lower, higher and equal |
+| `total` | The waits of `rulebook` and of `against`, over everyone on all these workdays |
+| `by_hour`, `by_floor` | The same, for each hour (`from`) and `floor` at which anyone began to wait |
+| `unluckiest` | The `story` of the longest wait under `rulebook`, and its `day` or `date`. A tie goes to the workday listed first |
+| `cars_sent` | For each period of `rulebook`, how many times each rule gave a call a car. Taking a call over counts, even with the same car, and so does a car that never arrives |
+
+A bad body gets 400. After that, the first date that can't be replayed gets 404 if it has no night,
+or 409 `not_played_yet` if its night is still being played. Last, each workday uses one of your 30
+practice days a minute, and if too few are left, the answer is 429. A refused comparison uses none.
+Ten workdays under the slowest rules take about ten seconds, while other requests carry on.
 
 ## Scoring
 
@@ -137,10 +176,16 @@ Proved of the league:
   order, entries are made only at the draw, and no night, result or report is ever rewritten. A
   result, its report and the rules that played it are removed only for their own player, and leaving
   erases all of a player's rows and nobody else's.
+- **Comparisons.** A comparison changes nothing that's stored. A night can be replayed exactly when
+  it has finished, and its workday is drawn from the seed that the turns played. Each row has the
+  waits that a report on that workday would have, for each side. Ranked among the other players, a
+  player's published penalty gets their published rank. Choosing the rules for `against`, and that
+  the route joins these steps up, is only tested.
 - **Privacy.** Nothing that the five GET routes on stored data return, or refuse with, depends on
-  another player's rulebooks or reports. Practice doesn't touch the store, and a stored seed is read
-  only to play a turn. This doesn't cover timing, the replies to writes, or a new route until it's
-  added to src/privacy.stet.
+  another player's rulebooks or reports. Nor does what a comparison reads for any one of its
+  workdays. Practice doesn't touch the store, and a stored seed is read only to play a turn or to
+  replay a finished night. This doesn't cover timing, the replies to writes, or a new route until
+  it's added to src/privacy.stet.
 
 The proofs about the league take the server library's word for its tables, jobs and sign-in. They
 are about the functions that make each reply, and not the lines that pass it to a route or write it
@@ -150,6 +195,8 @@ Only tested:
 - That rules, zones and parking do what this page says, that people board in the order they came,
   and that riders are never carried the wrong way.
 - The crowds, the other figures in a report, and the scores in the standings.
+- A comparison's wins, totals, hours, floors, story and `cars_sent`, its refusals, how many practice
+  days it uses, and that the slowest one holds up nobody else.
 - That a story is told without a panic, and that its lines happened when it says.
 - That "today" for a submission is the server's date, that `GET /rulebook` shows the newest rules,
   and that the server agrees with a plain model of the league through leaving, outages and power cuts.
@@ -157,7 +204,8 @@ Only tested:
   midnight. Every single fault that the simulator offers there is tried with a stand-in for the
   workday, and about a tenth of them with real workdays.
 - That over HTTP nobody else can tell what your rules, your report or your practice days were, and
-  that a night's pages don't contain its seed.
+  that a night's pages and replays don't contain its seed. The tests that make up requests use a
+  stand-in for playing a comparison.
 - That the join code is read from the request's `code`, that a refusal is 403 `wrong_code`, that a
   short code stops the service before its data is opened, and that the code is in no reply, log line
   or file.
