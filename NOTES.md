@@ -19,6 +19,9 @@ None.
 10. Replaying a night with the rules that played it for me gives exactly my published waits and rank.
 11. A comparison changes nobody's rules, results or standing. It tells me nothing about anyone else's
     rules or reports, or about a night that isn't finished.
+12. Every repair starts from 07:30 to 17:30, and lasts one to two hours.
+13. When the repair falls has no effect on who comes to the elevators, when they come or where they
+    go.
 
 ## Other rules
 - A zone says which calls a car is offered, and doesn't limit riders.
@@ -44,8 +47,10 @@ None.
 - A car that lets out its last rider, and has no other calls, takes whoever is calling from that
   floor, whatever its zone.
 - A car that's heading for the lobby or the top floor counts as approaching a call there.
-- A repair starts between 09:00 and 16:00, unannounced, and lasts one to two hours. The car delivers
-  its riders, and then stands where it is.
+- A repair starts unannounced, on a five-minute mark, and each mark is equally likely. The car
+  delivers its riders, and then stands where it is.
+- A night keeps the repair that it was drawn with, for its turns and its replays. So one that was
+  drawn when repairs started from 09:00 to 16:00 doesn't move, though a practice day's start may have.
 - A story starts when its passenger arrives, and says so if their button already has a car. One of
   more than 21 lines keeps its first 14 and its last 6.
 - Names and waiting times are public. Leaving erases a player's rules, reports and past results within
