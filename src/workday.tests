@@ -27,3 +27,29 @@ test "every day has its rushes, and a repair of one to two hours" (seed: u64) {
   expect hour <= workday.repair.until - workday.repair.from <= 2 * hour
   expect 9 * hour <= workday.repair.from <= 16 * hour
 }
+
+// Sums up everything about these days but when their repairs start.
+fn fingerprint(workdays: [Workday]) -> u64 {
+  var hash: u64 = 0
+  for workday in workdays {
+    (trips, repair) = (workday.passengers, workday.repair)
+    figures = trips.flat_map(trip => [Int(trip.person), trip.arrives, trip.from, trip.to])
+    for figure in figures + [repair.car, repair.until - repair.from] {
+      hash = hash *% 1_000_003 +% u64(figure)
+    }
+  }
+
+  hash
+}
+
+fn first_days(count: Size) -> List<Workday> { List.filled_by(count, index => draw(u64(index + 1))) }
+
+// Players know these days by their numbers, and a stored night is drawn again from its seed.
+test "a seed keeps its passengers, the car that's repaired and the length of the repair" {
+  days = first_days(300)
+  expect days[..3].map(day => day.passengers.size) == [2924, 2826, 2852]
+  expect days[..3].map(day => (day.repair.car, (day.repair.until - day.repair.from) / minute))
+    == [(1, 75), (3, 115), (2, 75)]
+  expect days[..10].sum(day => day.passengers.size) == 29_164
+  expect fingerprint(days) == 6_552_346_579_008_031_086
+}
