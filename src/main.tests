@@ -12,6 +12,7 @@ import server/scenarios {
   wait,
 }
 import server/two_worlds
+import ./older_nights { OlderNights }
 import ./quick_comparisons { QuickComparisons }
 import ./quick_days { QuickDays }
 import ./referee { Referee }
@@ -534,6 +535,32 @@ test "replaying a night with the rules that played it gives the published waits 
       expect column(replayed, "against") == column(replayed, "rulebook")
       expect replayed.json_at("unluckiest.story")
         == player.get("/nights/2027-03-01/report").json_at("report.unluckiest")
+    }
+  })
+}
+
+test "a night that was drawn with other hours keeps its repair, in a late turn and in a replay"
+    with scenarios, Referee = OlderNights {} {
+  with_server(() => {
+    players = [enter("ann", house_rulebook()), enter("bo", house_rulebook())]
+    Referee.play.answer_next(:interrupted)
+    skip_to_midnight()
+    path = "/nights/2027-03-01/report"
+    expect becomes_true(10s, () => players.any(player => player.get(path).status() == 200))
+    expect players.any(player => player.get(path).status() == 409)
+    start([])
+    wait(5m)
+
+    night = anonymous().get("/nights/2027-03-01")
+    (repair, house) = (night.json_at("night.repair"), night.json_at("night.house"))
+    expect places(night, "results") == ["1 ann", "1 bo"]
+    for player in players {
+      report = player.get(path)
+      expect report.json_at("report.repair") == repair and report.json_at("report.waits") == house
+
+      replayed = compare_rules(player, house_rulebook(), first_night)
+      expect column(replayed, "repair") == [repair] and column(replayed, "rulebook") == [house]
+      expect column(replayed, "against") == [house] and column(replayed, "rank") == ["1"]
     }
   })
 }

@@ -10,7 +10,7 @@ import server/saved_state { Tx }
 import ./access
 import ./day
 import ./referee { Referee }
-import ./report { Report }
+import ./report { RepairNotice, Report }
 import ./rulebook { Rulebook }
 import ./state { database, Entry, Night, State }
 import ./waits
@@ -71,27 +71,28 @@ fn draw(edit state: State, edit tx: Tx) {
 
 // Returns none if the player has left.
 fn play(job: jobs.Job<Turn>) -> Report? {
-  claim before rules_and_seed(_, turn) { turn == job.value }
-  claim before Referee.play(rules, seed) {
-    last rules_and_seed returned some(found) and found == (rules, seed)
+  claim before rules_and_night(_, turn) { turn == job.value }
+  claim before Referee.play(rules, seed, repair) {
+    last rules_and_night returned some(found) and found == (rules, seed, repair)
   }
 
   claim if succeeds and result is some(report) {
     last Referee.play returned :played(played) and played == report
   }
 
-  (rules, seed) = try rules_and_seed(database.state(), job.value)
+  (rules, seed, repair) = try rules_and_night(database.state(), job.value)
   :played(report) =
-    Referee.play(rules, seed) else fail error.unavailable("the turn was interrupted")
+    Referee.play(rules, seed, repair) else fail error.unavailable("the turn was interrupted")
   report
 }
 
-fn rules_and_seed(state: State, turn: Turn) -> (Rulebook, u64)? {
+fn rules_and_night(state: State, turn: Turn) -> (Rulebook, u64, RepairNotice)? {
   claim result?.0 == access.rulebook_for(state, turn.player, turn.date)
   claim result is none or result?.1 == state.nights.row(turn.date)?.secret_seed()
+  claim result is none or result?.2 == state.nights.row(turn.date)?.repair
 
   night = state.nights.get(turn.date) else panic("a night is never removed")
-  (try access.rulebook_for(state, turn.player, turn.date), night.secret_seed())
+  (try access.rulebook_for(state, turn.player, turn.date), night.secret_seed(), night.repair)
 }
 
 fn save(edit state: State, edit _tx: Tx, turn: Turn, played: Report?) {

@@ -19,18 +19,12 @@ pub QuickDays is Referee {
     (repair_on(seed), one_wait(house_wait(seed)))
   }
 
-  fn play(self, rules: Rulebook, seed: u64) -> Referee.play {
+  fn play(self, rules: Rulebook, seed: u64, repair: RepairNotice) -> Referee.play {
     if sim.should_fail("play") { return :interrupted }
     Sim.delay(500)  // so that a player can leave, or the server crash, during a turn
     wait = house_wait(seed) + handicap(rules.periods[0].rules.first()?.pick else :nearest)
     unluckiest = Story { name: "", from: 0, to: 1, wait, lines: [] }
-    :played(Report {
-      repair: repair_on(seed),
-      waits: one_wait(wait),
-      unluckiest,
-      by_hour: [],
-      by_floor: [],
-    })
+    :played(Report { repair, waits: one_wait(wait), unluckiest, by_hour: [], by_floor: [] })
   }
 }
 

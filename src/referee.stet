@@ -6,15 +6,29 @@ import ./day
 import ./report { RepairNotice, Report }
 import ./rulebook { Rulebook }
 import ./waits { Waits }
-import ./workday
+import ./workday { Workday }
 
 pub port Referee {
   // Returns the workday's repair, and how the house rules fare on it.
   play_house(seed: u64) pure -> (RepairNotice, Waits)
 
-  play(rules: Rulebook, seed: u64) within forever -> played(Report) | interrupted
+  play(rules: Rulebook, seed: u64, repair: RepairNotice) within forever
+    -> played(Report) | interrupted
 
   compare(rules: Rulebook, trials: [Trial]) within forever -> compared(Comparison) | interrupted
+}
+
+// Returns a night's workday, from the seed and the repair that were saved with it. The seed alone
+// won't do, since older nights were drawn when a repair could start only from 09:00 to 16:00.
+pub fn night_workday(seed: u64, repair: RepairNotice) -> Workday {
+  claim result.passengers == workday.draw(seed).passengers
+  claim result.repair.car == workday.draw(seed).repair.car
+  claim result.repair.from == repair.from.second and result.repair.until == repair.until.second
+
+  var drawn = workday.draw(seed)
+  drawn.repair.from = repair.from.second
+  drawn.repair.until = repair.until.second
+  drawn
 }
 
 default Referee = FullDays {}
@@ -29,10 +43,11 @@ pub FullDays is Referee {
     (report.repair_notice(drawn), waits.of(day.play(rulebook.house, drawn).trips))
   }
 
-  fn play(self, rules: Rulebook, seed: u64) -> Referee.play {
-    claim if result is :played(made) { made == report.make(rules, workday.draw(seed)) }
+  fn play(self, rules: Rulebook, seed: u64, repair: RepairNotice) -> Referee.play {
+    claim if result is :played(made) { made == report.make(rules, night_workday(seed, repair)) }
 
-    :played(cores.compute(() => report.make(rules, workday.draw(seed))) else return :interrupted)
+    played = cores.compute(() => report.make(rules, night_workday(seed, repair)))
+    :played(played else return :interrupted)
   }
 
   // Each workday is computed apart, so that other players' work can get in between them.

@@ -1,0 +1,14 @@
+import json
+
+// The release in which repairs started from 09:00 to 16:00 gave these repairs and penalties.
+test "a night that an older release drew is played again to the second" {
+  (seed, saved, penalty) = each(
+    (1, `{"car":"B","from":"15:35:00","until":"16:50:00"}`, 1_699_433),
+    (2, `{"car":"D","from":"13:00:00","until":"14:55:00"}`, 1_724_081),
+    (3, `{"car":"C","from":"15:10:00","until":"16:25:00"}`, 1_593_248),
+  )
+
+  repair = json.decode<RepairNotice>(saved)
+  replayed = report.make(rulebook.house, night_workday(u64(seed), repair))
+  expect replayed.repair == repair and replayed.waits.penalty == penalty
+}
