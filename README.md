@@ -53,6 +53,10 @@ If you run the service:
 The tower has a lobby (floor 0), a cafeteria on floor 8, offices up to floor 15, and four cars, A to
 D, that hold 12 people each. A workday runs from 07:00 to 20:00, and has about 3,000 trips.
 
+Each day one car is taken out for repairs, unannounced, for one to two hours. The repair starts on any
+five-minute mark from 07:30 to 17:30, each as likely as the next, so it can fall in either rush. A
+night that was drawn when those hours were 09:00 to 16:00 is replayed with the repair that it had.
+
 A rulebook has an optional `title` and up to 24 `periods`, as in
 [examples/rush-hours.json](examples/rush-hours.json). Only `periods`, `from`, `rules` and `pick` are
 required.
@@ -82,7 +86,7 @@ that way, and passes calls that it wasn't given.
 
 Good rulebooks score within about a second of each other, so one day can mislead. After the commands
 under "Running it", this tries the house rules with their cars spread out against the Rush hours
-that Ann submitted. They lose on day 1, and win the next nine.
+that Ann submitted. They win on days 1 to 10, though they lose on days 13 to 15.
 
     curl 127.0.0.1:8080/compare -H "Authorization: Bearer $TOKEN" --json '{
       "days": [1, 2, 3, 4, 5, 6, 7, 8, 9, 10],

@@ -26,48 +26,60 @@ test "Rush hours beats the house rules on three days" {
   compared = on_days([3, 1, 2], rush_hours(), house)
   expect compared.workdays.map(row => row.day) == [3, 1, 2]
   expect penalties(compared)
-    == [(1_272_358, 1_593_248), (1_200_828, 1_699_433), (1_308_414, 1_724_081)]
+    == [(1_254_676, 1_690_946), (1_418_323, 1_817_075), (1_228_865, 1_547_548)]
   expect (compared.won, compared.lost, compared.tied) == (3, 0, 0)
 
   (total, hour, floor) = (compared.total, compared.by_hour[3], compared.by_floor[0])
-  expect total.rulebook is Waits { passengers: 8602, penalty: 3_781_600, median_wait: 7, .. }
-  expect total.against is Waits { passengers: 8602, penalty: 5_016_762, median_wait: 13, .. }
-  expect total.rulebook.score == 21.0 and total.against.score == 24.1
+  expect total.rulebook is Waits { passengers: 8602, penalty: 3_901_864, median_wait: 7, .. }
+  expect total.against is Waits { passengers: 8602, penalty: 5_055_569, median_wait: 13, .. }
+  expect total.rulebook.score == 21.3 and total.against.score == 24.2
   expect "{hour.from}" == "10:00:00" and hour.rulebook.passengers == 920
   expect hour.rulebook.score == 19.9 and hour.against.score == 18.6
   expect floor.floor == 0 and floor.rulebook.passengers == 2611
-  expect floor.rulebook.score == 12.7 and floor.against.score == 20.7
-  expect compared.cars_sent == [[1208, 6], [3490, 22], [1732, 408]]
+  expect floor.rulebook.score == 11.7 and floor.against.score == 20.2
+  expect compared.cars_sent == [[1208, 6], [3502, 18], [1656, 540]]
 
   told = compared.unluckiest.story
   expect compared.unluckiest.day == 3 and told.name == "Yusuf Adeyemi" and told.wait == 165
   expect told == report.make(rush_hours(), workday.draw(3)).unluckiest
 }
 
-test "rules that lose on the first day win the next nine" {
+fn spread_out() -> Rulebook {
   var spread = house
   for car, floor in [0, 5, 8, 13] { spread.periods[0].cars[car].parking = floor }
-  compared = on_days([1, 2, 3, 4, 5, 6, 7, 8, 9, 10], spread, rush_hours())
+  spread
+}
+
+test "the house rules with their cars spread out beat Rush hours on the first ten days" {
+  compared = on_days([1, 2, 3, 4, 5, 6, 7, 8, 9, 10], spread_out(), rush_hours())
   (first, total) = (compared.workdays[0], compared.total)
-  expect penalties(compared)[0] == (1_202_176, 1_200_828)
-  expect first.rulebook.score == 20.3 and first.against.score == 20.3
-  expect (compared.won, compared.lost, compared.tied) == (9, 1, 0)
+  expect penalties(compared)[0] == (1_381_202, 1_418_323)
+  expect first.rulebook.score == 21.7 and first.against.score == 22.0
+  expect (compared.won, compared.lost, compared.tied) == (10, 0, 0)
   expect total.rulebook.passengers == 29_164
-  expect total.rulebook is Waits { penalty: 14_995_034, wait_95th_percentile: 50, .. }
-  expect total.against is Waits { penalty: 16_283_976, wait_95th_percentile: 53, .. }
-  expect total.rulebook.score == 22.7 and total.against.score == 23.6
-  expect compared.unluckiest.day == 5 and compared.unluckiest.story.wait == 183
+  expect total.rulebook is Waits { penalty: 14_675_630, wait_95th_percentile: 49, .. }
+  expect total.against is Waits { penalty: 16_162_271, wait_95th_percentile: 53, .. }
+  expect total.rulebook.score == 22.4 and total.against.score == 23.5
+  expect compared.unluckiest.day == 9 and compared.unluckiest.story.wait == 177
+}
+
+test "they lose on days 13 to 15, and by penalty on a day when the scores are level" {
+  compared = on_days([12, 13, 14, 15, 18], spread_out(), rush_hours())
+  expect penalties(compared).map(((tried, against)) => tried > against)
+    == [false, true, true, true, true]
+  expect (compared.won, compared.lost, compared.tied) == (1, 4, 0)
+  expect compared.workdays[4].rulebook.score == compared.workdays[4].against.score
 }
 
 test "a rule that's never reached sends no cars, and one that takes calls over does" {
   nearest = all_day(`{"pick":"nearest"}`)
   unused = on_days([1], all_day(`{"pick":"nearest"},{"pick":"emptiest"}`), nearest)
-  expect penalties(unused) == [(8_149_943, 8_149_943)] and unused.cars_sent == [[1733, 0]]
+  expect penalties(unused) == [(8_234_150, 8_234_150)] and unused.cars_sent == [[1734, 0]]
   expect (unused.won, unused.lost, unused.tied) == (0, 0, 1)
 
   rescue = all_day(`{"calls":{"lit_for_at_least":30},"pick":"fewest_stops"},{"pick":"nearest"}`)
   rescued = on_days([1], rescue, nearest)
-  expect penalties(rescued) == [(3_716_992, 8_149_943)] and rescued.cars_sent == [[676, 1810]]
+  expect penalties(rescued) == [(3_944_686, 8_234_150)] and rescued.cars_sent == [[687, 1800]]
   expect rescued.won == 1
 }
 

@@ -438,7 +438,7 @@ test "on practice days, rules are compared with those given, or else one's own, 
     house = compare_rules(ann, rush_hours(), `"days":[3,1,2]`)
     expect column(house, "day") == ["3", "1", "2"]
     expect column(house, "against_rules") == List.filled(3, `"house"`)
-    expect column(house, "against.penalty") == ["1593248", "1699433", "1724081"]
+    expect column(house, "against.penalty") == ["1690946", "1817075", "1547548"]
     expect not house.body.contains(`"rank"`) and not house.body.contains(`"date"`)
 
     practiced = ann.post("/practice?day=3", rush_hours())
@@ -450,12 +450,12 @@ test "on practice days, rules are compared with those given, or else one's own, 
     expect ann.put("/rulebook", rush_hours()).status() == 200
     own = compare_rules(ann, nearest, ten_days)
     expect column(own, "against_rules") == List.filled(10, `"own"`)
-    expect own.int_at("total.against.penalty") == 16_283_976
+    expect own.int_at("total.against.penalty") == 16_162_271
     expect ann.get("/rulebook").text_at("rulebook.title") == "Rush hours"
 
     given = compare_rules(ann, nearest, `"days":[1],"against":` + nearest)
     expect column(given, "against_rules") == [`"given"`] and given.int_at("tied") == 1
-    expect given.json_at("cars_sent") == "[[1733]]"
+    expect given.json_at("cars_sent") == "[[1734]]"
   })
 }
 

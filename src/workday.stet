@@ -78,6 +78,6 @@ fn around(edit rng: Rng, peak: Int, spread: Int) -> Int {
 }
 
 fn draw_repair(edit rng: Rng) -> Repair {
-  from = 9 * hour + 5 * minute * rng.between(0, 84)
+  from = 7 * hour + 30 * minute + 5 * minute * rng.between(0, 120)  // 07:30 to 17:30
   Repair { car: rng.below(tower.car_count), from, until: from + 5 * minute * rng.between(12, 24) }
 }

@@ -25,7 +25,7 @@ test "every day has its rushes, and a repair of one to two hours" (seed: u64) {
   }
 
   expect hour <= workday.repair.until - workday.repair.from <= 2 * hour
-  expect 9 * hour <= workday.repair.from <= 16 * hour
+  expect 7 * hour + 30 * minute <= workday.repair.from <= 17 * hour + 30 * minute
 }
 
 // Sums up everything about these days but when their repairs start.
@@ -52,4 +52,28 @@ test "a seed keeps its passengers, the car that's repaired and the length of the
     == [(1, 75), (3, 115), (2, 75)]
   expect days[..10].sum(day => day.passengers.size) == 29_164
   expect fingerprint(days) == 6_552_346_579_008_031_086
+}
+
+fn first_repairs(count: Size) -> List<Repair> {
+  List.filled_by(count, index => draw(u64(index + 1)).repair)
+}
+
+test "repairs fall in the morning and evening rushes" {
+  repairs = first_repairs(300)
+  for peak in [8 * hour + 35 * minute, 17 * hour + 40 * minute] {
+    expect repairs.count(repair => repair.takes_out(repair.car, peak)) >= 10
+  }
+}
+
+test "repairs start evenly on the five-minute marks from 07:30 to 17:30, and at no other time" {
+  repairs = first_repairs(3000)
+  expect repairs.all(repair => 60 * minute <= repair.until - repair.from <= 120 * minute)
+
+  var starts = Map<Int, Int>()
+  for repair in repairs { starts.increment(repair.from) }
+  expect starts.keys().sorted() == List.filled_by(121, mark => (450 + 5 * mark) * minute)
+
+  // Pearson's statistic. For 121 equally likely marks, it's over 174 once in a thousand.
+  expected = 3000.0 / 121.0
+  expect starts.values().sum(count => (F64(count) - expected).powi(2) / expected) < 174.0
 }
