@@ -459,6 +459,64 @@ test "on practice days, rules are compared with those given, or else one's own, 
   })
 }
 
+test "with no rules, everyone on day 1 waits as long wherever its repair falls" with scenarios {
+  with_server(() => {
+    report = sign_up("ann").post("/practice?day=1", no_rules)
+    expect report.int_at("waits.waiting") == 2924 and report.int_at("waits.median_wait") == 26_495
+    expect report.int_at("waits.penalty") == 2_381_390_434_167
+  })
+}
+
+test "a rule for repairs runs the cars in the morning, if that's when one is out" with scenarios {
+  with_server(() => {
+    ann = sign_up("ann")
+    rules = nearest.replace(`"pick"`, `"calls":{"during_repair":true},"pick"`)
+    reports = List.filled_by(10, index => ann.post("/practice?day={index + 1}", rules))
+    report = reports.first_where(one => "08:00:00" <= one.text_at("repair.from") <= "08:30:00")
+      else panic("day 10's repair starts then")
+
+    expect report.text_at("by_hour.0.from") == "07:00:00"
+    expect report.int_at("by_hour.0.waits.delivered") > 0
+    expect report.text_at("by_hour.5.from") == "12:00:00"
+    expect report.int_at("by_hour.5.waits.waiting") == report.int_at("by_hour.5.waits.passengers")
+  })
+}
+
+test "a day has the same repair in practice and in a comparison, and after a restart"
+    with scenarios {
+  with_server(() => {
+    (ann, bo) = (sign_up("ann"), sign_up("bo"))
+    practiced = ann.post("/practice?day=7", house_rulebook())
+    compared = compare_rules(bo, house_rulebook(), `"days":[7]`)
+    expect column(compared, "repair") == [practiced.json_at("repair")]
+    expect column(compared, "rulebook") == [practiced.json_at("waits")]
+
+    start([])
+    expect ann.post("/practice?day=7", house_rulebook()).body == practiced.body
+    expect compare_rules(bo, house_rulebook(), `"days":[7]`).body == compared.body
+  })
+}
+
+test "nights have repairs from 07:30 to 17:30, the same in the results and in each report"
+    with scenarios {
+  with_server(() => {
+    players = [enter("ann", nearest), enter("bo", emptiest)]
+    var starts = List<Text>()
+    for _ in 0..20 {
+      path = "/nights/{today()}"
+      pass_night()
+      night = anonymous().get(path)
+      starts.push(night.text_at("night.repair.from"))
+      for player in players {
+        expect player.get("{path}/report").json_at("report.repair") == night.json_at("night.repair")
+      }
+    }
+
+    expect starts.all(from => "07:30:00" <= from <= "17:30:00")
+    expect starts.any(from => from < "09:00:00" or from > "16:00:00")
+  })
+}
+
 // Ann, Bo and Cy come third, first and second on Monday, and Ann changes her rules for Tuesday.
 fn play_two_nights() -> [TestClient; 3] {
   players = [enter("ann", no_rules), enter("bo", house_rulebook()), enter("cy", nearest)]
