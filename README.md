@@ -147,6 +147,8 @@ Proved, for every rulebook and workday:
   button is lit exactly when someone is waiting there with no car to get into. It shows the second
   when it lit, and calls are listed oldest first, and then by floor and direction. That a car is out
   of service just while its repair lasts is only tested.
+- **Repairs.** A repair that's drawn starts on a five-minute mark from 07:30 to 17:30, lasts one to
+  two hours, and is over by 19:30. That each mark is equally likely is only tested.
 - **Waits.** The day is played to closing, without a panic. It ends with each passenger counted
   exactly once, as delivered, riding or waiting. At every second after opening, each was really in
   the hall, in a car or at their floor just when their trip's times say so. A wait runs from reaching
@@ -172,19 +174,21 @@ Proved of the league:
   name, in package.stet.
 - **Submissions.** Rules are in time for every workday from today on that hasn't been drawn. They
   replace their player's others on all of those days, and on no earlier one.
-- **Turns.** A night's seed is drawn at random as the night is saved. A turn plays that seed with the
-  player's newest rulebook that was in time, and the result that's published is the one in their
-  report. That the draw enters every player, and that each turn is run, is only tested.
+- **Turns.** A night's seed is drawn at random as the night is saved. A turn plays that seed's
+  passengers, with the repair at the times that were saved with the night, which makes it the workday
+  that the house rules played at the draw. It uses the player's newest rulebook that was in time, and
+  the result that's published is the one in their report. That the draw enters every player, and that
+  each turn is run, is only tested.
 - **Stored data,** for every route and job, and also checked on every change. Only a player changes
   their own rules, and nobody submits rules for a workday that's been drawn. Nights are drawn in
   order, entries are made only at the draw, and no night, result or report is ever rewritten. A
   result, its report and the rules that played it are removed only for their own player, and leaving
   erases all of a player's rows and nobody else's.
 - **Comparisons.** A comparison changes nothing that's stored. A night can be replayed exactly when
-  it has finished, and its workday is drawn from the seed that the turns played. Each row has the
-  waits that a report on that workday would have, for each side. Ranked among the other players, a
-  player's published penalty gets their published rank. Choosing the rules for `against`, and that
-  the route joins these steps up, is only tested.
+  it has finished, and its workday is made as a turn's is, from the saved seed and repair. Each row
+  has the waits that a report on that workday would have, for each side. Ranked among the other
+  players, a player's published penalty gets their published rank. Choosing the rules for `against`,
+  and that the route joins these steps up, is only tested.
 - **Privacy.** Nothing that the five GET routes on stored data return, or refuse with, depends on
   another player's rulebooks or reports. Nor does what a comparison reads for any one of its
   workdays. Practice doesn't touch the store, and a stored seed is read only to play a turn or to
@@ -199,6 +203,8 @@ Only tested:
 - That rules, zones and parking do what this page says, that people board in the order they came,
   and that riders are never carried the wrong way.
 - The crowds, the other figures in a report, and the scores in the standings.
+- That the repair's hours have no effect on a seed's passengers, the car that's repaired or for how
+  long, and so that a night from before those hours were widened still gives its published waits.
 - A comparison's wins, totals, hours, floors, story and `cars_sent`, its refusals, how many practice
   days it uses, and that the slowest one holds up nobody else.
 - That a story is told without a panic, and that its lines happened when it says.

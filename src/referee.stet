@@ -39,6 +39,9 @@ pub FullDays is Referee {
   fn play_house(self, seed: u64) -> (RepairNotice, Waits) {
     claim result.1 == waits.of(day.play(rulebook.house, workday.draw(seed)).trips)
 
+    // With this repair, the players get the very workday that the house rules played.
+    claim night_workday(seed, result.0) == workday.draw(seed)
+
     drawn = workday.draw(seed)
     (report.repair_notice(drawn), waits.of(day.play(rulebook.house, drawn).trips))
   }

@@ -20,6 +20,13 @@ data Meeting { floor: Floor, starts: Int, ends: Int }
 data Errand { at: Int, to: Floor }
 
 pub fn draw(seed: u64) -> Workday {
+  claim 7 * hour + 30 * minute <= result.repair.from <= 17 * hour + 30 * minute
+  claim result.repair.from % (5 * minute) == 0
+  claim hour <= result.repair.until - result.repair.from <= 2 * hour
+
+  // All four cars are back in time to take the last people home.
+  claim result.repair.until <= clock.closing - 30 * minute
+
   var rng = random.new(seed), passengers = List<Passenger>(), person = 0
   starts = 14 * hour + 30 * minute * rng.between(1, 3)
   meeting = Meeting { floor: office_floor(edit rng), starts, ends: starts + 40 * minute }
