@@ -172,32 +172,33 @@ Proved of the league:
   when there's no code, or it's given the same bytes. There's no code only if `JOIN_CODE` isn't set,
   and a code has at least 16 bytes. The library's other functions that add a member are ruled out by
   name, in package.stet.
-- **Submissions.** Rules are in time for every workday from today on that hasn't been drawn. They
-  replace their player's others on all of those days, and on no earlier one.
-- **Turns.** A night's seed is drawn at random as the night is saved. A turn plays that seed's
-  passengers, with the repair at the times that were saved with the night, which makes it the workday
+- **Submissions.** New rules are in time for every workday from today on that's later than the last
+  one drawn. They replace their player's older rules on all of those days, and on no earlier one.
+- **Turns.** A night's workday comes from a seed that's drawn at random as the night is saved. Each
+  player's turn has that seed's passengers and the night's saved repair times, so it's the workday
   that the house rules played at the draw. It uses the player's newest rulebook that was in time, and
-  the result that's published is the one in their report. That the draw enters every player, and that
-  each turn is run, is only tested.
+  the result that's published is the one in their report. That the draw is for the date that has just
+  ended, that it enters every player who has rules, and that each turn is run, is only tested.
 - **Stored data,** for every route and job, and also checked on every change. Only a player changes
   their own rules, and nobody submits rules for a workday that's been drawn. Nights are drawn in
   order, entries are made only at the draw, and no night, result or report is ever rewritten. A
-  result, its report and the rules that played it are removed only for their own player, and leaving
-  erases all of a player's rows and nobody else's.
-- **Comparisons.** A comparison changes nothing that's stored. A night can be replayed exactly when
-  it has finished, and its workday is made as a turn's is, from the saved seed and repair. Each row
-  has the waits that a report on that workday would have, for each side. Ranked among the other
-  players, a player's published penalty gets their published rank. Choosing the rules for `against`,
-  and that the route joins these steps up, is only tested.
-- **Privacy.** Nothing that the five GET routes on stored data return, or refuse with, depends on
-  another player's rulebooks or reports. Nor does what a comparison reads for any one of its
-  workdays. Practice doesn't touch the store, and a stored seed is read only to play a turn or to
-  replay a finished night. This doesn't cover timing, the replies to writes, or a new route until
-  it's added to src/privacy.stet.
+  result, its report and the rules that played it are removed only for their own player.
+- **Leaving.** Erasing a player removes all of their rules, results and reports, and nobody else's.
+  That everyone who leaves is then erased is only tested.
+- **Comparisons.** A comparison changes nothing that's stored. Only a finished night is replayed, and
+  on the workday that its turns had. For each side, a row has the waits that a report on its workday
+  would have. A replay that matches your published penalty gets your published rank. Any other `rank`
+  is only tested, and so is finding the practice days and nights that you asked for, and choosing the
+  rules for `against`.
+- **Privacy.** Everyone's waiting times on a night are public. Beyond those, no reply or refusal from
+  the five GET routes on stored data depends on another player's rulebooks or reports. Nor does what
+  a comparison reads for any one of its workdays. Practice doesn't touch the store, and a stored seed
+  is read only to play a turn or to replay a finished night. This doesn't cover timing, the replies
+  to writes, or a new route until it's added to src/privacy.stet.
 
 The proofs about the league take the server library's word for its tables, jobs and sign-in. They
-are about the functions that make each reply, and not the lines that pass it to a route or write it
-as JSON. Apart from playing a day, they say nothing about a call that panics.
+are about the steps that make a reply. That a route joins those steps up, and writes the reply as
+JSON, is only tested. Apart from playing a day, the proofs say nothing about a call that panics.
 
 Only tested:
 - That rules, zones and parking do what this page says, that people board in the order they came,
