@@ -8,15 +8,17 @@ import server/access_test { Customer }
 import server/request_search
 import server/scenarios {
   Reply, TestClient, anonymous, as_user, becomes_true, checkpoint, count_files_containing,
-  count_writes_containing, day, kill, move_clock, power_loss, start, start_command, stored_rows,
-  wait,
+  count_writes_containing, day, kill, move_clock, power_loss, set_disk_fault, start, start_command,
+  stored_rows, wait,
 }
 import server/two_worlds
 import ./older_nights { OlderNights }
 import ./quick_comparisons { QuickComparisons }
-import ./quick_days { QuickDays }
+import ./quick_days { Hold, QuickDays, TurnHold }
 import ./referee { Referee }
 import ./rulebook { Pick }
+
+with Hold = TurnHold {}
 
 const nearest = `{"periods":[{"from":"07:00","rules":[{"pick":"nearest"}]}]}`
 const emptiest = `{"periods":[{"from":"07:00","rules":[{"pick":"emptiest"}]}]}`
@@ -405,6 +407,62 @@ test "rules that were sent while the clock was ahead stay replaced"
     for date in 1..=4 {
       pass_night()
       expect ann.get("/nights/2027-03-0{date}/report").contains("emptiest")
+    }
+  })
+}
+
+fn set_clock(to: Str) {
+  moment = time.parse("{to}Z") else panic("{to} isn't a time")
+  move_clock(moment - Moment.from_ms(checkpoint().at))
+}
+
+fn nights_health() -> Int { anonymous().get("/healthz/nights").status() }
+
+fn expect_alarm_at_one(date: Str) {
+  set_clock("{date}T00:59:59")
+  expect nights_health() == 200
+  set_clock("{date}T01:00:00")
+  expect nights_health() == 503 and anonymous().get("/healthz").status() == 200
+}
+
+test "a night that's held up, or can't be saved, is reported from 01:00"
+    with scenarios, Referee = QuickDays {} {
+  with_server(() => {
+    expect nights_health() == 200
+    ann = enter("ann", nearest)
+    pass_night()
+    expect ann.get("/nights/2027-03-01/report").status() == 200 and nights_health() == 200
+
+    Hold.is_set = true
+    pass_night()
+    expect ann.get("/nights/2027-03-02/report").status() == 409
+    expect_alarm_at_one("2027-03-03")
+    Hold.is_set = false
+    expect becomes_true(5m, () => ann.get("/nights/2027-03-02/report").status() == 200)
+    expect nights_health() == 200
+
+    set_disk_fault(:full)
+    pass_night()
+    expect anonymous().get("/nights/2027-03-03").status() == 404
+    expect_alarm_at_one("2027-03-04")
+  })
+}
+
+test "a night that was drawn while the clock was ahead is reported until it's yesterday's"
+    with scenarios, Referee = QuickDays {} {
+  with_server(() => {
+    ann = enter("ann", nearest)
+    for _ in 0..3 { pass_night() }
+    move_clock(day * 20)
+    wait(10s)
+    expect ann.get("/nights/2027-03-23/report").status() == 200
+    move_clock(day * -20)
+    expect nights_health() == 503 and anonymous().get("/healthz").status() == 200
+
+    for (date, status) in [("2027-03-23", 503), ("2027-03-24", 200)] {
+      set_clock("{date}T12:00:00")
+      wait(10s)
+      expect nights_health() == status
     }
   })
 }

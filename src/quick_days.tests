@@ -20,12 +20,23 @@ pub QuickDays is Referee {
   }
 
   fn play(self, rules: Rulebook, seed: u64, repair: RepairNotice) -> Referee.play {
-    if sim.should_fail("play") { return :interrupted }
+    if Hold.stops_turns() or sim.should_fail("play") { return :interrupted }
     Sim.delay(500)  // so that a player can leave, or the server crash, during a turn
     wait = house_wait(seed) + handicap(rules.periods[0].rules.first()?.pick else :nearest)
     unluckiest = Story { name: "", from: 0, to: 1, wait, lines: [] }
     :played(Report { repair, waits: one_wait(wait), unluckiest, by_hour: [], by_floor: [] })
   }
+}
+
+// No turn is played while a scene has set the hold.
+pub port Hold {
+  stops_turns() -> Bool
+}
+
+pub shared type TurnHold { pub is_set: Bool = false }
+
+pub TurnHold is Hold {
+  fn stops_turns(self) -> Bool { @is_set }
 }
 
 // How many seconds longer the wait is than under the house rules.
