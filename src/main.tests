@@ -467,6 +467,87 @@ test "a night that was drawn while the clock was ahead is reported until it's ye
   })
 }
 
+type Trouble =
+  | hold_turns(Bool)
+  | fill_disk(Bool)
+  | move_clock(days: DaysOff, to: Hour)
+  | next_day(to: Hour)
+  | restart
+
+type DaysOff = Int where -2 <= it <= 3
+type Troubles = List<Trouble> where it.size <= 10
+
+table Hour   | time: Str {
+  midnight   | "00:00:00"
+  before_one | "00:59:30"
+  one        | "01:00:00"
+  late       | "23:59:00"
+}
+
+// What someone who read the list of nights, with an eye on the clock, would say.
+fn looks_well(listed: Reply, now: Moment) -> Bool {
+  // For each night, how many days ago it was and whether it has finished.
+  nights = List.filled_by(listed.int_at("nights.size"), index => {
+    date = Date.parse(listed.text_at("nights.{index}.date")) else panic("a night has a date")
+    (
+      time.days_between(date, time.date(now)),
+      listed.json_at("nights.{index}.is_finished") == "true",
+    )
+  })
+
+  is_early = time.time_of_day(now).hour == 0
+  match nights {
+    [] => true
+    [(1, is_finished), ..] => (is_finished or is_early) and nights[1..].all(night => night.1)
+    [(2, _), ..] => is_early and nights.all(night => night.1)
+    else => false
+  }
+}
+
+fn expect_true_health() {
+  loop {
+    listed = anonymous().get("/nights")
+    (now, status) = (Moment.from_ms(checkpoint().at), nights_health())
+    if anonymous().get("/nights").body != listed.body { continue }  // A job got in between.
+    expect status == if looks_well(listed, now) { 200 } else { 503 }
+    return
+  }
+}
+
+fn check_health_through(troubles: [Trouble]) {
+  with_server(() => {
+    _ = enter("ann", nearest)
+    pass_night()
+    for trouble in troubles {
+      match trouble {
+        :hold_turns(is_held) => Hold.is_set = is_held
+        :fill_disk(is_full) => set_disk_fault(if is_full { :full } else { :ok }, optional: true)
+        :move_clock(days, to) => set_clock("{today().plus_days(days) else panic("2027")}T{to.time}")
+        :next_day(to) => set_clock("{today().plus_days(1) else panic("2027")}T{to.time}")
+        :restart => {
+          set_disk_fault(:ok)
+          start([])
+        }
+      }
+
+      expect_true_health()
+      wait(5s)
+      expect_true_health()
+    }
+  })
+}
+
+test "whatever stops the nights, their health check says so" (troubles: Troubles)
+    with scenarios, Referee = QuickDays {} {
+  set_time_limit(5m)
+  check_health_through(troubles)
+}
+
+test "the hour after midnight doesn't excuse an older night that's unfinished"
+    with scenarios, Referee = QuickDays {} {
+  check_health_through([:hold_turns(true), :next_day(:late), :next_day(:midnight)])
+}
+
 const rush_hours_json: [u8] = embed "../examples/rush-hours.json"
 
 fn rush_hours() -> Text { rush_hours_json.utf8_lossy() }
