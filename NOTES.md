@@ -22,6 +22,8 @@ None.
 12. Every repair starts from 07:30 to 17:30, and lasts one to two hours.
 13. When the repair falls has no effect on who comes to the elevators, when they come or where they
     go.
+14. From 01:00 UTC, if yesterday's night is missing or unfinished in a league that has had a night,
+    `/healthz/nights` says so.
 
 ## Other rules
 - A zone says which calls a car is offered, and doesn't limit riders.

@@ -31,8 +31,13 @@ It listens on `HOST`:`PORT` (127.0.0.1:8080), and keeps its data in the folder `
 | `GET /nights/2027-03-01` | anyone | Everyone's waiting times and rank on that workday |
 | `GET /nights/2027-03-01/report` | a player | Their waits by hour and by floor, and their unluckiest passenger's story |
 | `GET /standings` | anyone | The league table |
+| `GET /healthz`, `GET /healthz/nights` | anyone | Whether the service is up, and whether its nights are on time |
 
 If you run the service:
+- **Monitor `GET /healthz/nights`.** `/healthz` still says `ok` when the nights have stopped, since
+  players can read. This one answers 200 if there's no night yet, or if the newest is yesterday's, by
+  the server's clock, and every night has finished. Before 01:00 UTC, yesterday's may be unfinished,
+  or undrawn if the newest is of the day before. Otherwise it answers 503 `nights_stopped`.
 - **Set `JOIN_CODE` to keep strangers out.** Without it, anyone may join, a `code` is ignored, and one
   person can take all 1,000 places. With it, `POST /join` needs a `code` that equals it byte for byte,
   and otherwise gets 403 `wrong_code`, even if the name is taken or the league is full. Choose text
@@ -42,7 +47,8 @@ If you run the service:
 - **Its memory grows every night.** Reports and old rules are kept, in memory, until their player
   leaves. A full league of 1,000 adds about 4 MB a night, or 1.5 GB a year, and up to 45 MB a night
   more if everyone sends the largest rulebook every day. Once memory is full, joining and submitting
-  get 507.
+  get 507, and **the nights stop too.** With more memory they go on from yesterday's, so any earlier
+  date that wasn't drawn is skipped for good.
 - **Keep its clock right, even before the first start.** Night is midnight UTC, on every day. If the
   clock jumps far ahead, a night is drawn there within seconds, and can't be undone. After the clock
   is put right, none is played again until that date, unless you restore a backup from before the
@@ -190,8 +196,13 @@ Proved of the league:
   would have. A replay that matches your published penalty gets your published rank. Any other `rank`
   is only tested, and so is finding the practice days and nights that you asked for, and choosing the
   rules for `against`.
+- **The nights' health.** From 01:00, a league that has had a night passes the check only if
+  yesterday's is there and finished. It never passes with a night of today or later, or an unfinished
+  one from before yesterday. It always passes with no nights, or if the newest is yesterday's and all
+  have finished. The rest of the rule for the hour after midnight is only tested, and so is reading
+  the date and the hour from the server's clock.
 - **Privacy.** Everyone's waiting times on a night are public. Beyond those, no reply or refusal from
-  the five GET routes on stored data depends on another player's rulebooks or reports. Nor does what
+  the six GET routes on stored data depends on another player's rulebooks or reports. Nor does what
   a comparison reads for any one of its workdays. Practice doesn't touch the store, and a stored seed
   is read only to play a turn or to replay a finished night. This doesn't cover timing, the replies
   to writes, or a new route until it's added to src/privacy.stet.

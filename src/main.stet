@@ -13,6 +13,7 @@ import server/saved_state
 import ./access
 import ./accounts
 import ./compare
+import ./health
 import ./join_code
 import ./nightly
 import ./practice
@@ -48,6 +49,7 @@ const store_options = saved_state.Options {
 fn add_routes(edit router: http.Router<Text>) {
   accounts.add_routes(edit router)
   compare.add_routes(edit router)
+  health.add_routes(edit router)
   practice.add_routes(edit router)
   results.add_routes(edit router)
   submissions.add_routes(edit router)

@@ -877,6 +877,7 @@ fn set_up_practicing_customer(name: Str) -> Customer {
 
 const public_routes: List<access_test.Exception> = [
   :shared("GET /building"),
+  :shared("GET /healthz/nights"),
   :shared("GET /nights"),
   :shared("GET /nights/:date"),
   :shared("GET /standings"),

@@ -6,6 +6,7 @@ import server/http { SignedIn }
 import server/private_rows { Private }
 import ./compare
 import ./comparison { Trial }
+import ./health
 import ./report { Report }
 import ./results { LeagueTable, NightList, NightReport, NightResults, Wanted }
 import ./rulebook { Rulebook }
@@ -13,7 +14,13 @@ import ./state { State }
 import ./submissions { Submission }
 
 // Every GET route that reads the stored data. Add a case for each new one.
-pub type Get = nights(Wanted) | night(Date) | report(Date) | standings | rulebook
+pub type Get =
+  | nights(Wanted)
+  | night(Date)
+  | report(Date)
+  | standings
+  | rulebook
+  | health(today: Date, hour: time.Hour)
 
 type Reply =
   | nights(NightList)
@@ -21,6 +28,7 @@ type Reply =
   | report(NightReport)
   | standings(LeagueTable)
   | rulebook(Submission)
+  | health(Bool)
   | trial(Trial)
   | refused(error.Error)
 
@@ -32,6 +40,7 @@ fn reply_to(state: State, caller: SignedIn<Text>, get: Get) -> Reply fails nothi
       :report(date) => :report(results.night_report(state, caller, date))
       :standings => :standings(results.league_table(state))
       :rulebook => :rulebook(submissions.own_submission(state, caller))
+      :health(today, hour) => :health(health.are_nights_on_time(state, today, hour))
     }
   } catch refusal {
     :refused(refusal)
