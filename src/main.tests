@@ -12,11 +12,12 @@ import server/scenarios {
   stored_rows, wait,
 }
 import server/two_worlds
-import ./older_nights { OlderNights }
+import ./older_nights { OlderNights, OlderRides }
 import ./quick_comparisons { QuickComparisons }
 import ./quick_days { Hold, QuickDays, TurnHold }
 import ./referee { Referee }
 import ./rulebook { Pick }
+import ./waits { Waits }
 
 with Hold = TurnHold {}
 
@@ -606,11 +607,13 @@ test "with no rules, everyone on day 1 waits as long wherever its repair falls" 
   })
 }
 
+const repair_rule =
+  `{"periods":[{"from":"07:00","rules":[{"calls":{"during_repair":true},"pick":"nearest"}]}]}`
+
 test "a rule for repairs runs the cars in the morning, if that's when one is out" with scenarios {
   with_server(() => {
     ann = sign_up("ann")
-    rules = nearest.replace(`"pick"`, `"calls":{"during_repair":true},"pick"`)
-    reports = List.filled_by(10, index => ann.post("/practice?day={index + 1}", rules))
+    reports = List.filled_by(10, index => ann.post("/practice?day={index + 1}", repair_rule))
     report = reports.first_where(one => "08:00:00" <= one.text_at("repair.from") <= "08:30:00")
       else panic("day 10's repair starts then")
 
@@ -618,6 +621,29 @@ test "a rule for repairs runs the cars in the morning, if that's when one is out
     expect report.int_at("by_hour.0.waits.delivered") > 0
     expect report.text_at("by_hour.5.from") == "12:00:00"
     expect report.int_at("by_hour.5.waits.waiting") == report.int_at("by_hour.5.waits.passengers")
+  })
+}
+
+test "stranding people doesn't make the rides look short" with scenarios {
+  with_server(() => {
+    ann = sign_up("ann")
+    tenth = ann.post("/practice?day=10", repair_rule)
+    expect tenth.json_at("waits.mean_ride") == "61.5"
+    expect tenth.int_at("waits.waiting") == 2094 and tenth.int_at("waits.passengers") == 2778
+    expect tenth.int_at("waits.penalty") == 1_103_586_205_893
+
+    first = ann.post("/practice?day=1", repair_rule)
+    expect first.json_at("waits.mean_ride") == "56.3"
+    expect first.json_at("by_floor.0.waits.mean_ride") == "75.7"
+    expect first.text_at("by_hour.11.from") == "18:00:00"
+    expect first.json_at("by_hour.11.waits.mean_ride") == "73.8"
+
+    compared = compare_rules(ann, repair_rule, `"days":[1,2]`)
+    expect column(compared, "rulebook.mean_ride") == ["56.3", "56.4"]
+    expect compared.json_at("total.rulebook.mean_ride") == "56.4"
+
+    expect ann.post("/practice?day=1", house_rulebook()).json_at("waits.mean_ride") == "33.0"
+    expect ann.post("/practice?day=1", no_rules).json_at("waits.mean_ride") == "0.0"
   })
 }
 
@@ -716,6 +742,7 @@ test "replaying a night with the rules that played it gives the published waits 
       ("bo", rush_hours()),
       ("cy", "{nearest}"),
       ("di", "{emptiest}"),
+      ("ed", "{repair_rule}"),
     ])
     for name, rules in rulebooks { _ = enter(name, rules) }
     pass_night()
@@ -759,6 +786,25 @@ test "a night that was drawn with other hours keeps its repair, in a late turn a
       expect column(replayed, "repair") == [repair] and column(replayed, "rulebook") == [house]
       expect column(replayed, "against") == [house] and column(replayed, "rank") == ["1"]
     }
+  })
+}
+
+test "a result that was saved with the older mean ride keeps it, and its replay differs only there"
+    with scenarios, Referee = OlderRides {} {
+  with_server(() => {
+    (ann, _) = (enter("ann", repair_rule), enter("bo", nearest))
+    pass_night()
+    paths = ["/nights/2027-03-01", "/nights/2027-03-01/report"]
+    pages = paths.map(path => ann.get(path))
+    start([])
+
+    replayed = compare_rules(ann, repair_rule, first_night)
+    published = json.decode<Waits>(pages[0].json_at("results.1.waits"))
+    again = json.decode<Waits>(replayed.json_at("workdays.0.rulebook"))
+    expect published.waiting > 0 and again.mean_ride > published.mean_ride
+    expect Waits { ..again, mean_ride: published.mean_ride } == published
+    expect column(replayed, "rank") == [pages[0].json_at("results.1.rank")]
+    expect paths.map(path => ann.get(path).body) == pages.map(page => page.body)
   })
 }
 
