@@ -30,6 +30,15 @@ pub fn of(trips: [Trip]) -> Waits {
   claim result.score == score.in_seconds(result.penalty, trips.size)
   claim result.penalty == trips.sum(trip => trip.wait() * trip.wait())
 
+  // The mean ride is that of those who stepped into a car, to the nearest tenth.
+  spec rides = trips.filter(trip => trip.fate is not :waiting).map(trip => Int(trip.ride()))
+  spec tenths = result.mean_ride.units
+  claim if rides.is_empty() {
+    tenths == 0
+  } else {
+    (2 * tenths - 1) * rides.size <= 20 * rides.sum() < (2 * tenths + 1) * rides.size
+  }
+
   waits: List<Int> = trips.map(trip => Int(trip.wait())).sorted()
   penalty = score.penalty(trips)
   Waits {
@@ -45,6 +54,15 @@ pub fn of(trips: [Trip]) -> Waits {
     penalty,
     score: score.in_seconds(penalty, trips.size),
   }
+}
+
+// Two days on which the same people rode have the same mean ride, whoever else was left waiting.
+pub proof fn stranding_changes_no_mean_ride(trips: [Trip], others: [Trip]) {
+  require not trips.is_empty() and not others.is_empty()
+  require trips.filter(trip => trip.fate is not :waiting)
+    == others.filter(trip => trip.fate is not :waiting)
+
+  claim of(trips).mean_ride == of(others).mean_ride
 }
 
 fn mean(seconds: [Int]) -> Seconds {
