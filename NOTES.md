@@ -17,6 +17,7 @@ None.
    staying would have.
 9. While there is a join code, nobody becomes a member without it.
 10. Replaying a night with the rules that played it for me gives exactly my published waits and rank.
+    Only a `mean_ride` may differ, if it was saved when it counted those who were left waiting.
 11. A comparison changes nobody's rules, results or standing. It tells me nothing about anyone else's
     rules or reports, or about a night that isn't finished.
 12. Every repair starts from 07:30 to 17:30, and lasts one to two hours.
@@ -24,6 +25,7 @@ None.
     go.
 14. From 01:00 UTC, if yesterday's night is missing or unfinished in a league that has had a night,
     `/healthz/nights` says so.
+15. People who never got into a car have no effect on `mean_ride`.
 
 ## Other rules
 - A zone says which calls a car is offered, and doesn't limit riders.

@@ -133,6 +133,11 @@ costs as much as sixteen of thirty seconds. Someone who's never picked up waits 
 `score` is the same thing in seconds: the root of the penalty per passenger. Lower is better, and the
 house rules score about 25.
 
+A `mean_ride` costs nothing. It's over those who stepped into a car, and someone who's still aboard
+counts until 20:00. If nobody stepped in, it's 0. Results and reports that were saved when it also
+counted those left waiting, as rides of 0 s, keep their figures. So where someone was left waiting, a
+replay of such a night may differ from what was published, in `mean_ride` alone.
+
 A night's results go by penalty alone. The standings add up the last seven finished nights, and on a
 night that a player missed, the house rules stand in for theirs. There, whoever played more of those
 nights ranks higher, and among those who played equally many, the lower penalty does. In both tables,
@@ -162,7 +167,9 @@ Proved, for every rulebook and workday:
 - **Reports.** A report's counts, penalty, score and longest wait are those of all of that day's
   trips, and each floor's row has the passengers, those left waiting and the penalty for that floor.
   The story's wait is the longest. A penalty is the sum of the squared waits, so one wait costs more
-  than the same time spread over several people.
+  than the same time spread over several people. A `mean_ride` is the mean over those who stepped
+  into a car, or 0 if nobody did, so those who never did have no effect on it. The length of each
+  ride is only tested.
 
 Proved of the league:
 - **Results and standings.** A finished night lists every entry. The standings count the latest

@@ -40,6 +40,7 @@ pub fn of(trips: [Trip]) -> Waits {
   }
 
   waits: List<Int> = trips.map(trip => Int(trip.wait())).sorted()
+  rode = trips.filter(trip => trip.fate is not :waiting)
   penalty = score.penalty(trips)
   Waits {
     passengers: trips.size,
@@ -50,7 +51,7 @@ pub fn of(trips: [Trip]) -> Waits {
     median_wait: percentile(waits, 50),
     wait_95th_percentile: percentile(waits, 95),
     longest_wait: percentile(waits, 100),
-    mean_ride: mean(trips.map(trip => Int(trip.ride()))),
+    mean_ride: if rode.is_empty() { 0.0 } else { mean(rode.map(trip => Int(trip.ride()))) },
     penalty,
     score: score.in_seconds(penalty, trips.size),
   }

@@ -8,7 +8,7 @@ fn delivered_after(wait: Int) -> Trip {
   Trip { passenger: someone, fate: :delivered(seven_pm + wait, seven_pm + wait + 10) }
 }
 
-test "those who are still riding or waiting count in every figure" {
+test "those who are still riding or waiting count in every wait, and only riders in the mean ride" {
   trips = [
     Trip { passenger: someone, fate: :waiting },
     delivered_after(20),
@@ -25,7 +25,7 @@ test "those who are still riding or waiting count in every figure" {
     median_wait: 20,
     wait_95th_percentile: 3600,
     longest_wait: 3600,
-    mean_ride: 6.3,
+    mean_ride: 8.3,
     penalty: 100 + 400 + 12_924_025 + 12_960_000,
     score: 2543.8,
   }
