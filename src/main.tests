@@ -104,6 +104,32 @@ test "a player who practices without a pause is slowed down, and nobody else is"
   })
 }
 
+fn is_refusal_of(reply: Reply, parameter: Str) -> Bool {
+  reply.status() == 400 and reply.text_at("message").starts_with("{parameter}: ")
+}
+
+test "a mistaken query is refused by name, and uses no practice day" with scenarios {
+  with_server(() => {
+    ann = sign_up("ann")
+    mistakes = [("days=7", "days"), ("Day=7", "Day"), ("day=7&x=1", "x")]
+    for attempt in 0..31 {
+      (query, name) = mistakes[attempt % 3]
+      expect is_refusal_of(ann.post("/practice?{query}", nearest), name)
+    }
+
+    for _ in 0..30 { expect ann.post("/practice", nearest).status() == 200 }
+  })
+}
+
+test "a practice reply says which day was played" with scenarios {
+  with_server(() => {
+    ann = sign_up("ann")
+    (seventh, first) = (ann.post("/practice?day=7", nearest), ann.post("/practice", nearest))
+    expect seventh.int_at("day") == 7 and seventh.int_at("waits.passengers") == 2854
+    expect first.int_at("day") == 1 and first.int_at("waits.passengers") == 2924
+  })
+}
+
 // Goes on to the next midnight, without waiting for what happens then.
 fn skip_to_midnight() {
   move_clock(day - Duration.from_ms(checkpoint().at % day.ms()))
@@ -179,6 +205,45 @@ test "nights are listed newest first, in pages" with scenarios {
     expect first.text_at("nights.0.date") == "2027-03-03" and first.int_at("nights.size") == 2
     rest = anonymous().get("/nights?limit=2&from={first.text_at("next")}")
     expect rest.text_at("nights.0.date") == "2027-03-01" and rest.json_at("next") == "null"
+  })
+}
+
+// There are nights on 2027-03-01, 03-02 and 03-04.
+fn with_three_nights(scenario: fn()) {
+  with_server(() => {
+    wait(10s)
+    for _ in 0..2 { pass_night() }
+    move_clock(day * 2)
+    wait(10s)
+    scenario()
+  })
+}
+
+fn dates_in(page: Reply) -> List<Text> {
+  List.filled_by(page.int_at("nights.size"), index => page.text_at("nights.{index}.date"))
+}
+
+test "the list of nights starts from a date or a page's next, and from nothing else"
+    with scenarios, Referee = QuickDays {} {
+  with_three_nights(() => {
+    all: List<Text> = ["2027-03-04", "2027-03-02", "2027-03-01"]
+    expect dates_in(anonymous().get("/nights?from=2027-03-03")) == all[1..]
+    expect dates_in(anonymous().get("/nights?from=2027-02-28")).is_empty()
+    for from in ["2028-02-29", ""] {
+      expect dates_in(anonymous().get("/nights?from={from}")) == all
+    }
+
+    first = anonymous().get("/nights?limit=1")
+    next = first.text_at("next")
+    second = anonymous().get("/nights?limit=1&from={next}")
+    third = anonymous().get("/nights?limit=1&from={second.text_at("next")}")
+    expect [first, second, third].flat_map(dates_in) == all and third.json_at("next") == "null"
+
+    for from in ["zz", "2027-02-30", next[..next.size - 1]] {
+      expect is_refusal_of(anonymous().get("/nights?from={from}"), "from")
+    }
+
+    expect is_refusal_of(anonymous().get("/nights?lmit=2"), "lmit")
   })
 }
 
