@@ -247,6 +247,63 @@ test "the list of nights starts from a date or a page's next, and from nothing e
   })
 }
 
+// Replaces the bytes of a text from one place to another.
+data Typo { from: u8, size: u8, typed: Text }
+
+fn Typo.made_in(self, text: Str) -> Text {
+  from = Int(@from) % (text.size + 1)
+  to = min(from + Int(@size) % 3, text.size)
+  "{text[..from]}{@typed}{text[to..]}"
+}
+
+test "no parameter is ignored, wherever it stands in the query" (typo: Typo, value: Text)
+    with scenarios {
+  with_server(() => {
+    ann = sign_up("ann")
+    routes = [("POST", "/practice", "day=7", "day"), ("GET", "/nights", "limit=1", "from")]
+    for (method, path, good, meant) in routes {
+      name = typo.made_in(meant)
+      if name is "" | "day" | "from" | "limit" { continue }
+      bad = "{name.percent_encode()}={value.percent_encode()}"
+      for query in ["{bad}", "{good}&{bad}", "{bad}&{good}"] {
+        reply = ann.call(method, "{path}?{query}", if method == "POST" { nearest } else { "" })
+        expect is_refusal_of(reply, name)
+      }
+    }
+  })
+}
+
+// Returns the dates on this page and on all those that follow it.
+fn dates_from(from: Str, limit: Int) -> List<Text> {
+  page = anonymous().get("/nights?limit={limit}&from={from.percent_encode()}")
+  dates = dates_in(page)
+  if page.json_at("next") == "null" {
+    expect dates.size <= limit
+    return dates
+  }
+
+  rest = dates_from(page.text_at("next"), limit)
+  expect dates.size == limit and not rest.is_empty()
+  dates + rest
+}
+
+test "any `from` gives just the nights on or before it, or is refused" (far: Date, typo: Typo)
+    with scenarios, Referee = QuickDays {} {
+  with_three_nights(() => {
+    all: List<Text> = ["2027-03-04", "2027-03-02", "2027-03-01"]
+    near = List.filled_by(6, index => "2027-03-0{index}")
+    for from in near + ["{far}", typo.made_in("2027-03-02")] {
+      if Date.parse(from) is not none {
+        for limit in 1..=4 {
+          expect dates_from(from, limit) == all.filter(date => date <= from)
+        }
+      } else if not from.is_empty() {
+        expect is_refusal_of(anonymous().get("/nights?from={from.percent_encode()}"), "from")
+      }
+    }
+  })
+}
+
 test "a night that ignored everyone stays in the standings for seven nights" with scenarios {
   with_server(() => {
     house_rules = anonymous().get("/building").json_at("house_rules")
@@ -1176,18 +1233,13 @@ test "a join code of under 16 bytes stops the service before it opens its data" 
   })
 }
 
-// Replaces the bytes of the code from one place to another.
-data Typo { from: u8, size: u8, typed: Text }
-
 test "no other code adds or changes a row" (typos: List<Typo>) with scenarios {
   with_join_code(doors_code, () => {
     expect join_with("ann", doors_code).status() == 200
     wait(10s)
     rows = stored_rows()
     for index, typo in typos {
-      from = Int(typo.from) % (doors_code.size + 1)
-      to = min(from + Int(typo.size) % 3, doors_code.size)
-      code = "{doors_code[..from]}{typo.typed}{doors_code[to..]}"
+      code = typo.made_in(doors_code)
       if code != doors_code {
         expect is_wrong_code(join_with(["bo", "ann"][index % 2], code))
       }
