@@ -68,6 +68,7 @@ None.
 - The league takes 1,000 members, and the next to join gets 507. Each may play 30 practice days a
   minute, and each workday of a comparison is one of those. A rulebook may take 256 KiB, and its
   title 200 bytes. A comparison's body may take 513 KiB, so that two rulebooks fit.
+- A 400 names only one mistake. A bad value or body is named before an unknown query parameter.
 - In a comparison, a `days`, `nights` or `against` that's null counts as left out.
 - A comparison that an overloaded server can't finish in ten minutes fails, and has still used its
   practice days.

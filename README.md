@@ -24,14 +24,18 @@ It listens on `HOST`:`PORT` (127.0.0.1:8080), and keeps its data in the folder `
 | `POST /login` | anyone | Takes a `name` and a `password`, and returns a `token` |
 | `POST /logout`, `DELETE /me` | a player | Ends the session, or erases the account |
 | `GET /building` | anyone | The building's figures, and the house rules to beat |
-| `POST /practice?day=1` | a player | Plays the rulebook in the body on a numbered practice day, and returns the report |
+| `POST /practice?day=1` | a player | Plays the rulebook in the body on a numbered practice day, or day 1 if it's left out, and returns the report with its `day` |
 | `POST /compare` | a player | [Compares two rulebooks](#comparing-rules) on up to ten practice days or finished nights |
 | `PUT /rulebook`, `GET /rulebook` | a player | Their rulebook, which plays every night until they replace it |
-| `GET /nights?limit=30` | anyone | The nights, newest first. Pass a page's `next` as `from` |
+| `GET /nights?limit=30` | anyone | The nights, newest first. `from` takes a page's `next`, or a date, which starts at the newest night on or before it |
 | `GET /nights/2027-03-01` | anyone | Everyone's waiting times and rank on that workday |
 | `GET /nights/2027-03-01/report` | a player | Their waits by hour and by floor, and their unluckiest passenger's story |
 | `GET /standings` | anyone | The league table |
 | `GET /healthz`, `GET /healthz/nights` | anyone | Whether the service is up, and whether its nights are on time |
+
+`POST /practice` and `GET /nights` answer 400 to a query parameter that they don't take, and name it.
+That uses no practice day. An empty `from` counts as left out, and any other that isn't a date or a
+`next` gets 400.
 
 If you run the service:
 - **Monitor `GET /healthz/nights`.** `/healthz` still says `ok` when the nights have stopped, since
@@ -226,6 +230,7 @@ Only tested:
   long, and so that a night from before those hours were widened still gives its published waits.
 - A comparison's wins, totals, hours, floors, story and `cars_sent`, its refusals, how many practice
   days it uses, and that the slowest one holds up nobody else.
+- That a mistaken query is refused, and which nights are on each page of the list.
 - That a story is told without a panic, and that its lines happened when it says.
 - That "today" for a submission is the server's date, that `GET /rulebook` shows the newest rules,
   and that the server agrees with a plain model of the league through leaving, outages and power cuts.

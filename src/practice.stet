@@ -1,4 +1,5 @@
 // The routes that help a player write rules. They save nothing.
+import format { Flat }
 import json { Json }
 import server/http { Anyone, Request, SignedIn }
 import server/rate
@@ -6,6 +7,7 @@ import server/saved_state
 import server/verbs { Verbs }
 import ./car
 import ./clock { WallTime }
+import ./query
 import ./report { Report }
 import ./rulebook { Rulebook }
 import ./tower
@@ -39,17 +41,23 @@ fn describe_building(_: Anyone) -> BuildingFacts { BuildingFacts {} }
 pub const practice_days = rate.Rate { name: "practice_days", n: 30, per: 1m }
 
 data PracticeDay is http.Query { day: u32 = 1 }
+data Practiced is Json { day: u32, report: Flat<Report> }
 
 fn practice(
   caller: SignedIn<Text>,
   request: Request,
   wanted: PracticeDay,
   rulebook: Rulebook,
-) -> Report {
+) -> Practiced {
   // So practice can't show anything that's stored, or leave anything there.
   claim never uses saved_state.Store
-  claim if succeeds { result == report.make(rulebook, workday.draw(wanted.day)) }
+  claim if succeeds {
+    result.day == wanted.day
+      and result.report.value == report.make(rulebook, workday.draw(wanted.day))
+  }
 
+  query.refuse_unknown(request, ["day"])
   rate.enforce(practice_days, caller.id)
-  request.compute(() => report.make(rulebook, workday.draw(wanted.day)))
+  made = request.compute(() => report.make(rulebook, workday.draw(wanted.day)))
+  Practiced { day: wanted.day, report: Flat(made) }
 }

@@ -5,6 +5,7 @@ import time { Date }
 import server/http { Anyone, Request, SignedIn }
 import server/verbs { Verbs }
 import ./access
+import ./query
 import ./report { RepairNotice, Report }
 import ./rulebook { Rulebook }
 import ./score { Seconds }
@@ -38,20 +39,29 @@ fn summarize(state: State, date: Date, night: Night) -> NightSummary {
 }
 
 pub type PageSize = Int where 1 <= it <= 200
-pub data Wanted is http.Query { from: Text = "", limit: PageSize = 30 }
+pub data Wanted is http.Query { from: Date? = none, limit: PageSize = 30 }
 
-pub data NightList { nights: List<NightSummary>, next: Text? }
+// `next` is the date of the first night on the next page.
+pub data NightList { nights: List<NightSummary>, next: Date? }
 NightList is Json { writes_null = true }
 
 fn list_nights(_: Anyone, request: Request, wanted: Wanted) -> NightList {
+  query.refuse_unknown(request, ["from", "limit"])
   database.read(request, state => night_list(state, wanted))
 }
 
 pub fn night_list(state: State, wanted: Wanted) -> NightList {
-  newest_first = state.nights.all().reversed()
-  page =
-    newest_first.page(wanted.from, wanted.limit, (date, night) => summarize(state, date, night))
-  NightList { nights: page.items, next: page.next }
+  in_range = if wanted.from is some(from) {
+    state.nights.all().through(from)
+  } else {
+    state.nights.all()
+  }
+
+  rows = in_range.reversed().limit(wanted.limit + 1).to_list()
+  NightList {
+    nights: rows.first_items(wanted.limit).map(((date, night)) => summarize(state, date, night)),
+    next: rows.get(wanted.limit)?.0,
+  }
 }
 
 pub data Placing { rank: Int, name: Text, waits: Waits }
