@@ -1176,6 +1176,39 @@ test "an old session needs the password to delete the account" with scenarios {
   })
 }
 
+fn is_forbidden(reply: Reply, code: Str) -> Bool {
+  reply.status() == 403 and reply.text_at("error") == code
+}
+
+test "leaving without a password asks for one, from ten minutes after logging in" with scenarios {
+  with_server(() => {
+    ann = sign_up("ann")
+    wait(11m)
+    for reply in [ann.delete("/me"), ann.call("DELETE", "/me", "\{}")] {
+      expect is_forbidden(reply, "password_needed")
+      expect reply.text_at("message").contains("send `password`")
+    }
+
+    wrong = ann.call("DELETE", "/me", `{"password":"mind the gap"}`)
+    expect is_forbidden(wrong, "bad_password") and leave(ann).status() == 204
+    expect sign_up("bo").delete("/me").status() == 204
+  })
+}
+
+test "a token ends 30 days after its login, however often it's used"
+    with scenarios, Referee = QuickDays {} {
+  with_server(() => {
+    ann = enter("ann", nearest)
+    for step in [day * 15, day * 15 - 1m] {
+      move_clock(step)
+      expect ann.get("/rulebook").status() == 200
+    }
+
+    move_clock(1m)
+    expect ann.get("/rulebook").status() == 401 and log_in("ann").get("/rulebook").status() == 200
+  })
+}
+
 const doors_code = "mind-the-doors-2027"
 
 fn with_join_code(code: Str, scenario: fn()) {
@@ -1188,9 +1221,7 @@ fn join_with(name: Str, code: Str?) -> Reply {
   anonymous().post("/join", body.finish())
 }
 
-fn is_wrong_code(reply: Reply) -> Bool {
-  reply.status() == 403 and reply.text_at("error") == "wrong_code"
-}
+fn is_wrong_code(reply: Reply) -> Bool { is_forbidden(reply, "wrong_code") }
 
 test "only the exact join code makes an account, or tells that a name is taken" with scenarios {
   with_join_code(doors_code, () => {
