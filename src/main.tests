@@ -1195,6 +1195,46 @@ test "leaving without a password asks for one, from ten minutes after logging in
   })
 }
 
+type Sent = no_body | other_field | null | form | empty | wrong | right
+type SessionAge = Int where 0 <= it <= 29 * 86_400
+type Attempts = List<Sent> where it.size <= 4
+
+fn leave_with(player: TestClient, sent: Sent) -> Reply {
+  match sent {
+    :no_body => player.delete("/me")
+    :other_field => player.call("DELETE", "/me", `{"pass":"mind the doors"}`)
+    :null => player.call("DELETE", "/me", `{"password":null}`)
+    :form => player.call("DELETE", "/me", "name=ann", :form)
+    :empty => player.call("DELETE", "/me", `{"password":""}`)
+    :wrong => player.call("DELETE", "/me", "password=mind+the+gap", :form)
+    :right => leave(player)
+  }
+}
+
+test "a password is called wrong only if one was sent, at any age of a session" (
+  age: SessionAge,
+  attempts: Attempts,
+) with scenarios, Referee = QuickDays {} {
+  with_server(() => {
+    for index, seconds in [599, 600, age] {
+      ann = sign_up("ann{index}")
+      logged_in = checkpoint().at
+      move_clock(Duration.from_seconds(seconds))
+      for sent in attempts {
+        is_recent = checkpoint().at - logged_in < 600_000
+        reply = leave_with(ann, sent)
+        if is_recent or sent is :right {
+          expect reply.status() == 204
+          break
+        }
+
+        has_password = sent is :empty | :wrong
+        expect is_forbidden(reply, if has_password { "bad_password" } else { "password_needed" })
+      }
+    }
+  })
+}
+
 test "a token ends 30 days after its login, however often it's used"
     with scenarios, Referee = QuickDays {} {
   with_server(() => {
