@@ -59,6 +59,7 @@ None.
   more than 21 lines keeps its first 14 and its last 6.
 - Names and waiting times are public. Leaving erases a player's rules, reports and past results within
   seconds, though they can stay in the data's files for a day.
+- In leaving, a `password` that isn't text counts as missing, and an empty one is wrong.
 - An `idempotency-key` header is ignored, so a request that's repeated is carried out again.
 - While there is a join code, it's checked before the name and the password. One that isn't text, or
   is in a body that can't be read, counts as missing, so a `JOIN_CODE` that isn't UTF-8 lets nobody

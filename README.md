@@ -22,7 +22,7 @@ It listens on `HOST`:`PORT` (127.0.0.1:8080), and keeps its data in the folder `
 |-|-|-|
 | `POST /join` | anyone | Takes a `name`, a `password` and the join `code` if there is one, and returns a `token` |
 | `POST /login` | anyone | Takes a `name` and a `password`, and returns a `token` |
-| `POST /logout`, `DELETE /me` | a player | Ends the session, or erases the account |
+| `POST /logout`, `DELETE /me` | a player | Ends the session, or [erases the account](#accounts) |
 | `GET /building` | anyone | The building's figures, and the house rules to beat |
 | `POST /practice?day=1` | a player | Plays the rulebook in the body on a numbered practice day, or day 1 if it's left out, and returns the report with its `day` |
 | `POST /compare` | a player | [Compares two rulebooks](#comparing-rules) on up to ten practice days or finished nights |
@@ -57,6 +57,12 @@ If you run the service:
   clock jumps far ahead, a night is drawn there within seconds, and can't be undone. After the clock
   is put right, none is played again until that date, unless you restore a backup from before the
   jump.
+
+## Accounts
+
+- **A token ends 30 days after its login,** however often it's used.
+- **From ten minutes after logging in, `DELETE /me` needs `{"password": "…"}`.** With none it gets 403
+  `password_needed`, and with a wrong one 403 `bad_password`.
 
 ## Writing rules
 
@@ -230,6 +236,7 @@ Only tested:
   long, and so that a night from before those hours were widened still gives its published waits.
 - A comparison's wins, totals, hours, floors, story and `cars_sent`, its refusals, how many practice
   days it uses, and that the slowest one holds up nobody else.
+- When a token ends, and when leaving needs a password.
 - That a mistaken query is refused, and which nights are on each page of the list.
 - That a story is told without a panic, and that its lines happened when it says.
 - That "today" for a submission is the server's date, that `GET /rulebook` shows the newest rules,

@@ -47,5 +47,12 @@ fn log_out(caller: SignedIn<Text>, request: Request) -> Response {
 // Ten minutes after logging in, a member has to send their password to do this.
 fn leave(caller: SignedIn<Text>, request: Request) -> Response {
   password = account.password_if_sent(request)
-  members.delete_account(request, caller, password, database, password_grace: 600s)
+  members.delete_account(request, caller, password, database, password_grace: 600s) catch refusal {
+    // The library calls a missing password wrong.
+    if password is none and refusal.client_code() == "bad_password" {
+      fail error.forbidden("send `password` to erase your account", code: "password_needed")
+    }
+
+    fail refusal
+  }
 }
