@@ -1,5 +1,6 @@
 // These tests run the real server on a simulated network, disk and clock. Each scene starts on
 // Monday 2027-03-01, just after 09:00 UTC.
+import arrays
 import json
 import sim
 import tasks
@@ -1387,6 +1388,55 @@ test "without the setting, anyone may join and a code is ignored" with scenarios
     expect join_with("di", "anything").status() == 200
     expect anonymous().post("/join", `{"name":"ed","password":"mind the doors","code":7}`).status()
       == 200
+  })
+}
+
+const first_password = "mind the doors"
+const second_password = "stand well clear"
+
+fn change_password(player: TestClient, password: Str, new_password: Str) -> Reply {
+  body = json.object().put("password", password).put("new_password", new_password)
+  player.put("/password", body.finish())
+}
+
+fn try_login(name: Str, password: Str) -> Reply {
+  anonymous().post("/login", json.object().put("name", name).put("password", password).finish())
+}
+
+test "a new password ends the old one and every older token, and keeps all else" with scenarios {
+  with_join_code(doors_code, () => {
+    [ann, bo] =
+      arrays.map(["ann", "bo"], name => as_user(name).with_login(join_with(name, doors_code)))
+    older = [ann, log_in("ann")]
+    for player in [ann, bo] { expect player.put("/rulebook", nearest).status() == 200 }
+    pass_night()
+    paths = ["/rulebook", "/nights/2027-03-01/report", "/standings"]
+    pages = paths.map(path => ann.get(path).body)
+
+    expect change_password(anonymous(), first_password, second_password).status() == 401
+    expect is_forbidden(change_password(ann, "mind the gap", second_password), "bad_password")
+    expect change_password(ann, first_password, "short").status() == 400
+    for body in ["", `{"password":"mind the doors"}`, `{"new_password":"stand well clear"}`] {
+      expect ann.put("/password", body).status() == 400
+    }
+
+    expect older.all(player => player.get("/rulebook").status() == 200)
+    expect try_login("ann", second_password).status() == 401
+
+    changed = change_password(ann, first_password, second_password)
+    expect changed.status() == 200
+    newer = as_user("ann").with_login(changed)
+    for _ in 0..2 {
+      expect older.all(player => player.get("/rulebook").status() == 401)
+      expect try_login("ann", first_password).status() == 401
+      for player in [newer, as_user("ann").with_login(try_login("ann", second_password))] {
+        expect paths.map(path => player.get(path).body) == pages
+      }
+
+      expect bo.get("/rulebook").status() == 200
+      power_loss()
+      start([])
+    }
   })
 }
 
