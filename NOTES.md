@@ -26,6 +26,7 @@ None.
 14. From 01:00 UTC, if yesterday's night is missing or unfinished in a league that has had a night,
     `/healthz/nights` says so.
 15. People who never got into a car have no effect on `mean_ride`.
+16. Once I've changed my password, neither the old one nor any earlier token gets into my account.
 
 ## Other rules
 - A zone says which calls a car is offered, and doesn't limit riders.
@@ -60,6 +61,10 @@ None.
 - Names and waiting times are public. Leaving erases a player's rules, reports and past results within
   seconds, though they can stay in the data's files for a day.
 - In leaving, a `password` that isn't text counts as missing, and an empty one is wrong.
+- A `new_password` may be the same as the old one, which just ends the older tokens. It's checked
+  before `password` is. The new token counts as a login, with its own 30 days and ten minutes.
+- A request that's under way when its token ends saves nothing, and gets 401 or 503. One that only
+  reads may still be answered, if all of it arrived within about a second.
 - An `idempotency-key` header is ignored, so a request that's repeated is carried out again.
 - While there is a join code, it's checked before the name and the password. One that isn't text, or
   is in a body that can't be read, counts as missing, so a `JOIN_CODE` that isn't UTF-8 lets nobody

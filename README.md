@@ -22,6 +22,7 @@ It listens on `HOST`:`PORT` (127.0.0.1:8080), and keeps its data in the folder `
 |-|-|-|
 | `POST /join` | anyone | Takes a `name`, a `password` and the join `code` if there is one, and returns a `token` |
 | `POST /login` | anyone | Takes a `name` and a `password`, and returns a `token` |
+| `PUT /password` | a player | Takes their `password` and a `new_password`, and returns a new `token` |
 | `POST /logout`, `DELETE /me` | a player | Ends the session, or [erases the account](#accounts) |
 | `GET /building` | anyone | The building's figures, and the house rules to beat |
 | `POST /practice?day=1` | a player | Plays the rulebook in the body on a numbered practice day, or day 1 if it's left out, and returns the report with its `day` |
@@ -63,6 +64,12 @@ If you run the service:
 - **A token ends 30 days after its login,** however often it's used.
 - **From ten minutes after logging in, `DELETE /me` needs `{"password": "…"}`.** With none it gets 403
   `password_needed`, and with a wrong one 403 `bad_password`.
+- **`PUT /password` changes a password, and ends all of the player's older tokens.** It needs no join
+  code, and their rules, results, standing and remaining practice days stay. A wrong `password` gets
+  403 `bad_password`. A missing field, or a `new_password` that joining would refuse, gets 400. A
+  refusal changes nothing.
+- **Guesses are slowed down.** Wrong passwords on those two routes are counted together. After five,
+  a caller has to wait, and after ten the account gets one try every 30 seconds, and otherwise 429.
 
 ## Writing rules
 
@@ -237,6 +244,8 @@ Only tested:
 - A comparison's wins, totals, hours, floors, story and `cars_sent`, its refusals, how many practice
   days it uses, and that the slowest one holds up nobody else.
 - When a token ends, and when leaving needs a password.
+- That changing a password shuts out the old one and every older token, even in a race or through a
+  crash, that it refuses what joining would, and that guesses are slowed down.
 - That a mistaken query is refused, and which nights are on each page of the list.
 - That a story is told without a panic, and that its lines happened when it says.
 - That "today" for a submission is the server's date, that `GET /rulebook` shows the newest rules,

@@ -1,6 +1,7 @@
-// Signing up, logging in and leaving.
+// Signing up, logging in, changing a password and leaving.
 import error
 import settings
+import unicode
 import server/account
 import server/http { Anyone, NoLimit, Request, Response, SignedIn }
 import server/members
@@ -15,6 +16,7 @@ pub fn add_routes(edit router: http.Router<Text>) {
   router.with(members.slow, group => {
     group.write("POST /join", join)
     group.write("POST /login", log_in)
+    group.write("PUT /password", change_password)
     group.write("DELETE /me", leave)
   })
 
@@ -24,16 +26,16 @@ pub fn add_routes(edit router: http.Router<Text>) {
 // server/members limits these two itself.
 fn join(_: Anyone<NoLimit>, request: Request) -> Response {
   // This comes first, so that a stranger can't learn which names are taken.
-  if not settings.Given<JoinCode>.get().admits(code_in(request)) {
+  if not settings.Given<JoinCode>.get().admits(readable_text(request, "code")) {
     fail error.forbidden("the join code is missing or wrong", code: "wrong_code")
   }
 
   members.sign_up_by_name(request, database)
 }
 
-// A code that can't be read, such as a number or one in a broken body, counts as missing.
-fn code_in(request: Request) -> Text? {
-  account.text_if_sent(request, "code") catch _ { none }
+// A field that can't be read, such as a number or one in a broken body, counts as missing.
+fn readable_text(request: Request, field: Literal) -> Text? {
+  account.text_if_sent(request, field) catch _ { none }
 }
 
 fn log_in(_: Anyone<NoLimit>, request: Request) -> Response {
@@ -42,6 +44,31 @@ fn log_in(_: Anyone<NoLimit>, request: Request) -> Response {
 
 fn log_out(caller: SignedIn<Text>, request: Request) -> Response {
   members.log_out(request, caller, database)
+}
+
+// This ends all of the caller's sessions, and the reply has the token of a new one.
+fn change_password(caller: SignedIn<Text>, request: Request) -> Response {
+  password = required_password(request, "password")
+  new_password = required_password(request, "new_password")
+
+  // The library refuses a member's name as their password only when they join.
+  if database.members().get(caller.id) is some(member)
+      and readable_text(request, "new_password") is some(text)
+      and unicode.name_key(text) == unicode.name_key(member.name) {
+    fail error.bad_request(
+      "the password can't be the name that you sign in with",
+      code: "bad_password",
+    )
+  }
+
+  members.new_password(request, caller, password, new_password, database, (_, member) => {
+    member.to_response()
+  })
+}
+
+// Unlike `account.password_in`, this says which field is missing.
+fn required_password(request: Request, field: Literal) -> account.Password {
+  error.check_field(field, account.password_if_sent(request, field), "it's missing")
 }
 
 // Ten minutes after logging in, a member has to send their password to do this.
