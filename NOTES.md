@@ -68,7 +68,7 @@ None.
 - An `idempotency-key` header is ignored, so a request that's repeated is carried out again.
 - While there is a join code, it's checked before the name and the password. One that isn't text, or
   is in a body that can't be read, counts as missing, so a `JOIN_CODE` that isn't UTF-8 lets nobody
-  in. Wrong codes aren't counted or slowed down.
+  in.
 - The service puts the join code in no reply, log line or stored data. It doesn't look for it in what
   a member chooses to write, such as their name.
 - The league takes 1,000 members, and the next to join gets 507. Each may play 30 practice days a

@@ -45,10 +45,13 @@ If you run the service:
   or undrawn if the newest is of the day before. Otherwise it answers 503 `nights_stopped`.
 - **Set `JOIN_CODE` to keep strangers out.** Without it, anyone may join, a `code` is ignored, and one
   person can take all 1,000 places. With it, `POST /join` needs a `code` that equals it byte for byte,
-  and otherwise gets 403 `wrong_code`, even if the name is taken or the league is full. Choose text
-  that can't be guessed, of at least 16 bytes. A shorter or empty one stops the service from
-  starting. Only joining needs it, so changing it at a restart does nothing to those who are already
-  members.
+  and otherwise gets 403 `wrong_code`, even if the name is taken or the league is full. It needs at
+  least 16 bytes, and a shorter or empty one stops the service from starting. Only joining needs it,
+  so changing it at a restart does nothing to those who are already members. Wrong codes aren't slowed
+  down, so make a random one, and not a phrase:
+
+      od -An -N16 -tx1 /dev/urandom | tr -d ' \n'
+
 - **Its memory grows every night.** Reports and old rules are kept, in memory, until their player
   leaves. A full league of 1,000 adds about 4 MB a night, or 1.5 GB a year, and up to 45 MB a night
   more if everyone sends the largest rulebook every day. Once memory is full, joining and submitting
@@ -70,6 +73,10 @@ If you run the service:
   refusal changes nothing.
 - **Guesses are slowed down.** Wrong passwords on those two routes are counted together. After five,
   a caller has to wait, and after ten the account gets one try every 30 seconds, and otherwise 429.
+- **A forgotten password can't be reset.**
+- **Names that only look alike are different names,** such as `ann` and `аnn` with a Cyrillic а.
+- **The allowance of 30 practice days a minute is for each account.** Someone who leaves and joins
+  again, or has a second account, gets another.
 
 ## Writing rules
 
