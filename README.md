@@ -247,7 +247,8 @@ Only tested:
   and that riders are never carried the wrong way.
 - The crowds, the other figures in a report, and the scores in the standings.
 - That the repair's hours have no effect on a seed's passengers, the car that's repaired or for how
-  long, and so that a night from before those hours were widened still gives its published waits.
+  long, and so that a night from before those hours were widened still gives its published waits,
+  apart from an older `mean_ride`.
 - A comparison's wins, totals, hours, floors, story and `cars_sent`, its refusals, how many practice
   days it uses, and that the slowest one holds up nobody else.
 - When a token ends, and when leaving needs a password.
