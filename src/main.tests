@@ -1,6 +1,5 @@
 // These tests run the real server on a simulated network, disk and clock. Each scene starts on
 // Monday 2027-03-01, just after 09:00 UTC.
-import arrays
 import json
 import sim
 import tasks
@@ -1410,8 +1409,8 @@ fn try_login(name: Str, password: Str) -> Reply {
 
 test "a new password ends the old one and every older token, and keeps all else" with scenarios {
   with_join_code(doors_code, () => {
-    [ann, bo] =
-      arrays.map(["ann", "bo"], name => as_user(name).with_login(join_with(name, doors_code)))
+    ann = as_user("ann").with_login(join_with("ann", doors_code))
+    bo = as_user("bo").with_login(join_with("bo", doors_code))
     older = [ann, log_in("ann")]
     for player in [ann, bo] { expect player.put("/rulebook", nearest).status() == 200 }
     pass_night()
