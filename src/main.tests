@@ -546,6 +546,7 @@ fn expect_alarm_at_one(date: Str) {
   expect nights_health() == 200
   set_clock("{date}T01:00:00")
   expect nights_health() == 503 and anonymous().get("/healthz").status() == 200
+  expect anonymous().get("/healthz/nights").text_at("error") == "nights_stopped"
 }
 
 test "a night that's held up, or can't be saved, is reported from 01:00"
@@ -1200,7 +1201,7 @@ test "leaving without a password asks for one, from ten minutes after logging in
   })
 }
 
-type Sent = no_body | other_field | null | form | empty | wrong | right
+type Sent = no_body | other_field | null | number | form | empty | wrong | right
 type SessionAge = Int where 0 <= it <= 29 * 86_400
 type Attempts = List<Sent> where it.size <= 4
 
@@ -1209,6 +1210,7 @@ fn leave_with(player: TestClient, sent: Sent) -> Reply {
     :no_body => player.delete("/me")
     :other_field => player.call("DELETE", "/me", `{"pass":"mind the doors"}`)
     :null => player.call("DELETE", "/me", `{"password":null}`)
+    :number => player.call("DELETE", "/me", `{"password":5}`)
     :form => player.call("DELETE", "/me", "name=ann", :form)
     :empty => player.call("DELETE", "/me", `{"password":""}`)
     :wrong => player.call("DELETE", "/me", "password=mind+the+gap", :form)
