@@ -7,7 +7,7 @@ import time { Date }
 import server/access_test { Customer }
 import server/request_search
 import server/scenarios {
-  Reply, TestClient, anonymous, as_user, becomes_true, checkpoint, count_files_containing,
+  BodyType, Reply, TestClient, anonymous, as_user, becomes_true, checkpoint, count_files_containing,
   count_writes_containing, day, kill, move_clock, power_loss, set_disk_fault, start, start_command,
   stored_rows, wait,
 }
@@ -26,16 +26,60 @@ const emptiest = `{"periods":[{"from":"07:00","rules":[{"pick":"emptiest"}]}]}`
 
 fn with_server(scenario: fn()) { scenarios.run(main, scenario) }
 
-fn sign_up(name: Str) -> TestClient {
-  as_user(name).with_login(anonymous().post("/join", "name={name}&password=mind+the+doors", :form))
+fn now() -> Moment { Moment.from_ms(checkpoint().at) }
+
+fn today() -> Date { time.date(now()) }
+
+fn house_rulebook() -> Text { anonymous().get("/building").json_at("house_rules") }
+
+const first_password = "mind the doors"
+const second_password = "stand well clear"
+const wrong_password = "mind the gap"
+
+fn body_of(fields: [(Str, Str)], format: BodyType = :json) -> Text {
+  if format is :json {
+    return json.encode(Map.of(fields, ((name, value)) => ("{name}", "{value}")))
+  }
+
+  fields.map(((name, value)) => "{name}={value.percent_encode(space_is_plus: true)}").join("&")
 }
 
-fn log_in(name: Str) -> TestClient {
-  as_user(name).with_login(anonymous().post("/login", "name={name}&password=mind+the+doors", :form))
+// Returns the body of a request to join or to log in.
+fn credentials(
+  name: Str,
+  code: Str? = none,
+  password: Str = first_password,
+  format: BodyType = :json,
+) -> Text {
+  var fields: List<(Str, Str)> = [("name", name), ("password", password)]
+  if code is some(text) { fields.push(("code", text)) }
+  body_of(fields, format)
 }
 
-fn leave(player: TestClient) -> Reply {
-  player.call("DELETE", "/me", `{"password":"mind the doors"}`)
+fn try_join(
+  name: Str,
+  code: Str? = none,
+  password: Str = first_password,
+  format: BodyType = :json,
+) -> Reply {
+  anonymous().post("/join", credentials(name, code, password, format), format)
+}
+
+fn try_login(name: Str, password: Str = first_password, format: BodyType = :json) -> Reply {
+  anonymous().post("/login", credentials(name, none, password, format), format)
+}
+
+// These two send forms, and most other requests send JSON, so that both are tested.
+fn sign_up(name: Str) -> TestClient { as_user(name).with_login(try_join(name, format: :form)) }
+
+fn log_in(name: Str) -> TestClient { as_user(name).with_login(try_login(name, format: :form)) }
+
+fn change_password(player: TestClient, password: Str, new_password: Str) -> Reply {
+  player.put("/password", body_of([("password", password), ("new_password", new_password)]))
+}
+
+fn leave(player: TestClient, password: Str = first_password, format: BodyType = :json) -> Reply {
+  player.call("DELETE", "/me", body_of([("password", password)], format), format)
 }
 
 fn enter(name: Str, rulebook: Str) -> TestClient {
@@ -85,7 +129,7 @@ test "a rule that asks about what no sensor shows is refused, and the old rules 
 test "a practice day is the same for everyone, and submits nothing" with scenarios {
   with_server(() => {
     (ann, bo) = (sign_up("ann"), sign_up("bo"))
-    house_rules = anonymous().get("/building").json_at("house_rules")
+    house_rules = house_rulebook()
     report = ann.post("/practice?day=7", house_rules)
     expect report.int_at("waits.delivered") == report.int_at("waits.passengers")
     expect bo.post("/practice?day=7", house_rules).body == report.body
@@ -173,7 +217,7 @@ const no_rules = `{"periods":[{"from":"07:00","rules":[]}]}`
 
 test "a night's results rank everyone, and equal rules tie" with scenarios {
   with_server(() => {
-    house_rules = anonymous().get("/building").json_at("house_rules")
+    house_rules = house_rulebook()
     _ = [enter("ann", no_rules), enter("cy", house_rules), enter("bo", house_rules)]
     expect anonymous().get("/nights/2027-03-01").status() == 404
     pass_night()
@@ -306,7 +350,7 @@ test "any `from` gives just the nights on or before it, or is refused" (far: Dat
 
 test "a night that ignored everyone stays in the standings for seven nights" with scenarios {
   with_server(() => {
-    house_rules = anonymous().get("/building").json_at("house_rules")
+    house_rules = house_rulebook()
     expect anonymous().get("/standings").body == `{"nights":[],"house_score":null,"standings":[]}`
     (ann, _) = (enter("ann", no_rules), enter("bo", nearest))
     pass_night()
@@ -367,7 +411,7 @@ test "every player of a full league is entered and played" with scenarios, Refer
       _ = enter("player{number}", nearest)
     }
 
-    expect anonymous().post("/join", "name=late&password=mind+the+doors", :form).status() == 507
+    expect try_join("late", format: :form).status() == 507
     pass_night()
     wait(10m)
     expect anonymous().get("/nights/2027-03-01").int_at("results.size") == 1000
@@ -375,8 +419,8 @@ test "every player of a full league is entered and played" with scenarios, Refer
 
     // Only someone with the code is told that the league is full.
     start(["JOIN_CODE={doors_code}"])
-    expect is_wrong_code(join_with("late", none)) and is_wrong_code(join_with("late", "guess"))
-    expect join_with("late", doors_code).status() == 507
+    expect is_wrong_code(try_join("late")) and is_wrong_code(try_join("late", "guess"))
+    expect try_join("late", doors_code).status() == 507
   })
 }
 
@@ -536,7 +580,7 @@ test "rules that were sent while the clock was ahead stay replaced"
 
 fn set_clock(to: Str) {
   moment = time.parse("{to}Z") else panic("{to} isn't a time")
-  move_clock(moment - Moment.from_ms(checkpoint().at))
+  move_clock(moment - now())
 }
 
 fn nights_health() -> Int { anonymous().get("/healthz/nights").status() }
@@ -609,17 +653,14 @@ table Hour   | time: Str {
 }
 
 // What someone who read the list of nights, with an eye on the clock, would say.
-fn looks_well(listed: Reply, now: Moment) -> Bool {
+fn looks_well(listed: Reply, at: Moment) -> Bool {
   // For each night, how many days ago it was and whether it has finished.
   nights = List.filled_by(listed.int_at("nights.size"), index => {
     date = Date.parse(listed.text_at("nights.{index}.date")) else panic("a night has a date")
-    (
-      time.days_between(date, time.date(now)),
-      listed.json_at("nights.{index}.is_finished") == "true",
-    )
+    (time.days_between(date, time.date(at)), listed.json_at("nights.{index}.is_finished") == "true")
   })
 
-  is_early = time.time_of_day(now).hour == 0
+  is_early = time.time_of_day(at).hour == 0
   match nights {
     [] => true
     [(1, is_finished), ..] => (is_finished or is_early) and nights[1..].all(night => night.1)
@@ -631,9 +672,9 @@ fn looks_well(listed: Reply, now: Moment) -> Bool {
 fn expect_true_health() {
   loop {
     listed = anonymous().get("/nights")
-    (now, status) = (Moment.from_ms(checkpoint().at), nights_health())
+    (asked_at, status) = (now(), nights_health())
     if anonymous().get("/nights").body != listed.body { continue }  // A job got in between.
-    expect status == if looks_well(listed, now) { 200 } else { 503 }
+    expect status == if looks_well(listed, asked_at) { 200 } else { 503 }
     return
   }
 }
@@ -675,8 +716,6 @@ test "the hour after midnight doesn't excuse an older night that's unfinished"
 const rush_hours_json: [u8] = embed "../examples/rush-hours.json"
 
 fn rush_hours() -> Text { rush_hours_json.utf8_lossy() }
-
-fn house_rulebook() -> Text { anonymous().get("/building").json_at("house_rules") }
 
 // `fields` is the rest of the body.
 fn compare_rules(player: TestClient, rulebook: Str, fields: Str) -> Reply {
@@ -1019,7 +1058,7 @@ fn set_up_customer(name: Str) -> Customer {
   owner =
     as_user(name).with_login(change_password(enter(name, titled), first_password, first_password))
   spare = log_in(name)
-  played = time.date(Moment.from_ms(checkpoint().at))
+  played = today()
   pass_night()
   expect owner.get("/nights/{played}/report").status() == 200
   expect leave(sign_up("{name}2")).status() == 204
@@ -1077,7 +1116,7 @@ test "nobody else can tell what Ann's rules are" with scenarios, Referee = Quick
       () => ann.put("/rulebook", emptiest),
     )
 
-    expect change_password(bo, "mind the gap", second_password).status() == 403
+    expect change_password(bo, wrong_password, second_password).status() == 403
     expect compare_rules(bo, nearest, `"days":[1]`).status() == 200
   })
 }
@@ -1116,7 +1155,7 @@ test "nobody else can tell what Ann's report says, or which rules played her nig
         () => report_under(ann, nearest_in_disguise),
       )
 
-      expect change_password(bo, "mind the gap", second_password).status() == 403
+      expect change_password(bo, wrong_password, second_password).status() == 403
       expect compare_rules(bo, nearest, first_night).status() == 200
       worlds.also_get(["/nights/2027-03-01", "/nights/2027-03-01/report"])
     },
@@ -1148,7 +1187,7 @@ test "nobody else can tell what Ann has practiced" with scenarios, Referee = Qui
         for rules in [nearest, emptiest] { expect bo.post(path, rules).status() == 200 }
       }
 
-      expect change_password(bo, "mind the gap", second_password).status() == 403
+      expect change_password(bo, wrong_password, second_password).status() == 403
       expect compare_rules(bo, emptiest, `"days":[7,8]`).status() == 200
     },
     except: ["POST /practice"],
@@ -1195,7 +1234,7 @@ test "leaving without a password asks for one, from ten minutes after logging in
       expect reply.text_at("message").contains("send `password`")
     }
 
-    wrong = ann.call("DELETE", "/me", `{"password":"mind the gap"}`)
+    wrong = leave(ann, wrong_password)
     expect is_forbidden(wrong, "bad_password") and leave(ann).status() == 204
     expect sign_up("bo").delete("/me").status() == 204
   })
@@ -1208,12 +1247,12 @@ type Attempts = List<Sent> where it.size <= 4
 fn leave_with(player: TestClient, sent: Sent) -> Reply {
   match sent {
     :no_body => player.delete("/me")
-    :other_field => player.call("DELETE", "/me", `{"pass":"mind the doors"}`)
+    :other_field => player.call("DELETE", "/me", body_of([("pass", first_password)]))
     :null => player.call("DELETE", "/me", `{"password":null}`)
     :number => player.call("DELETE", "/me", `{"password":5}`)
     :form => player.call("DELETE", "/me", "name=ann", :form)
-    :empty => player.call("DELETE", "/me", `{"password":""}`)
-    :wrong => player.call("DELETE", "/me", "password=mind+the+gap", :form)
+    :empty => leave(player, "")
+    :wrong => leave(player, wrong_password, :form)
     :right => leave(player)
   }
 }
@@ -1225,10 +1264,10 @@ test "a password is called wrong only if one was sent, at any age of a session" 
   with_server(() => {
     for index, seconds in [599, 600, age] {
       ann = sign_up("ann{index}")
-      logged_in = checkpoint().at
+      logged_in = now()
       move_clock(Duration.from_seconds(seconds))
       for sent in attempts {
-        is_recent = checkpoint().at - logged_in < 600_000
+        is_recent = now() - logged_in < 10m
         reply = leave_with(ann, sent)
         if is_recent or sent is :right {
           expect reply.status() == 204
@@ -1262,38 +1301,32 @@ fn with_join_code(code: Str, scenario: fn()) {
   scenarios.run(main, settings: ["JOIN_CODE={code}"], scenario)
 }
 
-fn join_with(name: Str, code: Str?) -> Reply {
-  var body = json.object().put("name", name).put("password", "mind the doors")
-  if code is some(text) { body = body.put("code", text) }
-  anonymous().post("/join", body.finish())
-}
-
 fn is_wrong_code(reply: Reply) -> Bool { is_forbidden(reply, "wrong_code") }
 
 test "only the exact join code makes an account, or tells that a name is taken" with scenarios {
   with_join_code(doors_code, () => {
-    expect is_wrong_code(join_with("ann", none))
+    expect is_wrong_code(try_join("ann"))
     for code in ["", "mind-the-doors-202", "mind-the-doors-20277", "Mind-the-doors-2027"] {
-      expect is_wrong_code(join_with("ann", code))
+      expect is_wrong_code(try_join("ann", code))
     }
 
-    joined = join_with("ann", doors_code)
+    joined = try_join("ann", doors_code)
     expect joined.status() == 200
     expect as_user("ann").with_login(joined).put("/rulebook", nearest).status() == 200
 
-    expect is_wrong_code(join_with("ann", "mind-the-doors-2026"))
-    expect join_with("ann", doors_code).status() == 409
+    expect is_wrong_code(try_join("ann", "mind-the-doors-2026"))
+    expect try_join("ann", doors_code).status() == 409
   })
 }
 
 test "a new join code keeps out the old one, and does nothing to members" with scenarios {
   with_join_code(doors_code, () => {
-    ann = as_user("ann").with_login(join_with("ann", doors_code))
+    ann = as_user("ann").with_login(try_join("ann", doors_code))
     start(["JOIN_CODE=stand-clear-2028"])
     expect ann.put("/rulebook", nearest).status() == 200
     expect log_in("ann").get("/rulebook").status() == 200
-    expect is_wrong_code(join_with("bo", doors_code))
-    expect join_with("bo", "stand-clear-2028").status() == 200
+    expect is_wrong_code(try_join("bo", doors_code))
+    expect try_join("bo", "stand-clear-2028").status() == 200
   })
 }
 
@@ -1307,24 +1340,29 @@ test "a join code of under 16 bytes stops the service before it opens its data" 
 
     // These eight letters take 16 bytes.
     start(["JOIN_CODE=éééééééé"])
-    expect join_with("ann", "éééééééé").status() == 200 and count_files_containing("") > 0
+    expect try_join("ann", "éééééééé").status() == 200 and count_files_containing("") > 0
   })
 }
 
 test "no other code adds or changes a row" (typos: List<Typo>) with scenarios {
   with_join_code(doors_code, () => {
-    expect join_with("ann", doors_code).status() == 200
+    expect try_join("ann", doors_code).status() == 200
     wait(10s)
     rows = stored_rows()
     for index, typo in typos {
       code = typo.made_in(doors_code)
       if code != doors_code {
-        expect is_wrong_code(join_with(["bo", "ann"][index % 2], code))
+        expect is_wrong_code(try_join(["bo", "ann"][index % 2], code))
       }
     }
 
     expect stored_rows() == rows
   })
+}
+
+// `code` is any JSON value.
+fn try_join_with_value(name: Str, code: Str) -> Reply {
+  anonymous().post("/join", credentials(name, "CODE").replace(`"CODE"`, code))
 }
 
 test "a code that isn't plainly the right one is wrong, whatever else is amiss" with scenarios {
@@ -1339,26 +1377,23 @@ test "a code that isn't plainly the right one is wrong, whatever else is amiss" 
       `"mind-the-doors-2027\u0000"`,
       `"mind-the-doors-２０２７"`,
     ]
-    for code in codes {
-      body = `{"name":"ann","password":"mind the doors","code":CODE}`.replace("CODE", code)
-      expect is_wrong_code(anonymous().post("/join", body))
-    }
+    for code in codes { expect is_wrong_code(try_join_with_value("ann", code)) }
 
     for body in ["", "\{", "[]", `{"name":"ann"}`] {
       expect is_wrong_code(anonymous().post("/join", body))
     }
 
-    form = "name=ann&password=mind+the+doors"
+    form = credentials("ann", format: :form)
     expect is_wrong_code(anonymous().post("/join?code={doors_code}", form, :form))
     expect is_wrong_code(anonymous().post("/join", "{form}&code=%ff", :form))
-    expect anonymous().post("/join", "{form}&code={doors_code}", :form).status() == 200
+    expect try_join("ann", doors_code, format: :form).status() == 200
   })
 }
 
 test "strangers who ask for a name at the same time as its owner never get it" with scenarios {
   with_join_code(doors_code, () => {
     codes = ["guess", doors_code, "", doors_code]
-    replies = simulate(only: [], () => tasks.map_index(4, index => join_with("ann", codes[index])))
+    replies = simulate(only: [], () => tasks.map_index(4, index => try_join("ann", codes[index])))
     expect is_wrong_code(replies[0]) and is_wrong_code(replies[2])
     expect [replies[1].status(), replies[3].status()].sorted() == [200, 409]
   })
@@ -1370,12 +1405,12 @@ test "the join code is in no reply, log line or file" with scenarios {
     start([])
     keyed = anonymous().with_header("idempotency-key", "first")
     replies = [
-      join_with("ann", doors_code),
-      join_with("ann", doors_code),
-      join_with("", doors_code),
-      join_with("bo", "{doors_code}7"),
-      keyed.post("/join", "name=bo&password=mind+the+doors&code={doors_code}", :form),
-      keyed.post("/join", "name=cy&password=short&code={doors_code}", :form),
+      try_join("ann", doors_code),
+      try_join("ann", doors_code),
+      try_join("", doors_code),
+      try_join("bo", "{doors_code}7"),
+      keyed.post("/join", credentials("bo", doors_code, format: :form), :form),
+      keyed.post("/join", credentials("cy", doors_code, "short", :form), :form),
       keyed.post("/join?code={doors_code}", "\{\"code\":\"{doors_code}\""),
     ]
     expect replies.map(reply => reply.status()) == [200, 409, 400, 403, 200, 400, 403]
@@ -1390,29 +1425,16 @@ test "the join code is in no reply, log line or file" with scenarios {
 
 test "without the setting, anyone may join and a code is ignored" with scenarios {
   with_server(() => {
-    expect join_with("cy", none).status() == 200
-    expect join_with("di", "anything").status() == 200
-    expect anonymous().post("/join", `{"name":"ed","password":"mind the doors","code":7}`).status()
-      == 200
+    expect try_join("cy").status() == 200
+    expect try_join("di", "anything").status() == 200
+    expect try_join_with_value("ed", "7").status() == 200
   })
-}
-
-const first_password = "mind the doors"
-const second_password = "stand well clear"
-
-fn change_password(player: TestClient, password: Str, new_password: Str) -> Reply {
-  body = json.object().put("password", password).put("new_password", new_password)
-  player.put("/password", body.finish())
-}
-
-fn try_login(name: Str, password: Str) -> Reply {
-  anonymous().post("/login", json.object().put("name", name).put("password", password).finish())
 }
 
 test "a new password ends the old one and every older token, and keeps all else" with scenarios {
   with_join_code(doors_code, () => {
-    ann = as_user("ann").with_login(join_with("ann", doors_code))
-    bo = as_user("bo").with_login(join_with("bo", doors_code))
+    ann = as_user("ann").with_login(try_join("ann", doors_code))
+    bo = as_user("bo").with_login(try_join("bo", doors_code))
     older = [ann, log_in("ann")]
     for player in [ann, bo] { expect player.put("/rulebook", nearest).status() == 200 }
     pass_night()
@@ -1420,11 +1442,12 @@ test "a new password ends the old one and every older token, and keeps all else"
     pages = paths.map(path => ann.get(path).body)
 
     expect change_password(anonymous(), first_password, second_password).status() == 401
-    expect is_forbidden(change_password(ann, "mind the gap", second_password), "bad_password")
+    expect is_forbidden(change_password(ann, wrong_password, second_password), "bad_password")
     expect change_password(ann, first_password, "short").status() == 400
     expect ann.put("/password", "").status() == 400
-    expect is_refusal_of(ann.put("/password", `{"password":"mind the doors"}`), "new_password")
-    expect is_refusal_of(ann.put("/password", `{"new_password":"stand well clear"}`), "password")
+    only_old = ann.put("/password", body_of([("password", first_password)]))
+    only_new = ann.put("/password", body_of([("new_password", second_password)]))
+    expect is_refusal_of(only_old, "new_password") and is_refusal_of(only_new, "password")
 
     expect older.all(player => player.get("/rulebook").status() == 200)
     expect try_login("ann", second_password).status() == 401
@@ -1456,13 +1479,12 @@ test "a new password doesn't give back any practice days" with scenarios {
 }
 
 fn expect_same_verdict_as_joining(name: Str, password: Str) {
-  joined =
-    anonymous().post("/join", json.object().put("name", name).put("password", password).finish())
+  joined = try_join(name, password: password)
   if joined.status() == 200 {
     expect as_user("ann").with_login(joined).delete("/me").status() == 204
   }
 
-  ann = as_user("ann").with_login(join_with(name, none))
+  ann = as_user("ann").with_login(try_join(name))
   changed = change_password(ann, first_password, password)
   expect changed.status() == joined.status()
   current = if changed.status() == 200 { as_user("ann").with_login(changed) } else { ann }
@@ -1505,14 +1527,14 @@ test "guesses at a password are slowed down, and share their count with leaving"
   with_server(() => {
     ann = sign_up("ann")
     wait(11m)
-    started = checkpoint().at
+    started = now()
     statuses = List.filled_by(11, guess => {
-      if is_leaving[guess % 2] { return leave_with(ann, :wrong).status() }
-      change_password(ann, "mind the gap", second_password).status()
+      if is_leaving[guess % 2] { return leave(ann, wrong_password, :form).status() }
+      change_password(ann, wrong_password, second_password).status()
     })
 
     // The first five are answered at once, and the next five 1.5 s apart.
-    expect statuses == List.filled(10, 403) + [429] and checkpoint().at - started >= 7500
+    expect statuses == List.filled(10, 403) + [429] and now() - started >= 7.5s
     wait(30s)
     expect change_password(ann, first_password, second_password).status() == 200
   })
@@ -1632,8 +1654,6 @@ fn expect_league(nights: [ModelNight], clients: Map<Who, TestClient>) {
   expect shown(anonymous().get("/standings"), "standings", "penalty")
     == ranked(nights.last_items(7))
 }
-
-fn today() -> Date { time.date(Moment.from_ms(checkpoint().at)) }
 
 fn model_night(date: Date, picks: Map<Who, Pick>) -> ModelNight {
   house_wait = anonymous().get("/nights/{date}").int_at("night.house.longest_wait")
