@@ -7,7 +7,7 @@ import time { Date }
 import server/access_test { Customer }
 import server/request_search
 import server/scenarios {
-  BodyType, Reply, TestClient, anonymous, as_user, becomes_true, checkpoint, count_files_containing,
+  Reply, TestClient, anonymous, as_user, becomes_true, checkpoint, count_files_containing,
   count_writes_containing, day, kill, move_clock, power_loss, set_disk_fault, start, start_command,
   stored_rows, wait,
 }
@@ -17,76 +17,16 @@ import ./quick_comparisons { QuickComparisons }
 import ./quick_days { Hold, QuickDays, TurnHold }
 import ./referee { Referee }
 import ./rulebook { Pick }
+import ./scenes/helpers {
+  Typo, body_of, change_password, column, compare_rules, credentials, doors_code, emptiest, enter,
+  first_night, first_password, house_rulebook, is_forbidden, is_refusal_of, is_wrong_code, leave,
+  log_in, nearest, no_rules, now, pass_night, places, repair_rule, rush_hours, second_password,
+  shown, sign_up, skip_to_midnight, ten_days, today, try_join, try_login, with_join_code,
+  with_server, wrong_password,
+}
 import ./waits { Waits }
 
 with Hold = TurnHold {}
-
-const nearest = `{"periods":[{"from":"07:00","rules":[{"pick":"nearest"}]}]}`
-const emptiest = `{"periods":[{"from":"07:00","rules":[{"pick":"emptiest"}]}]}`
-
-fn with_server(scenario: fn()) { scenarios.run(main, scenario) }
-
-fn now() -> Moment { Moment.from_ms(checkpoint().at) }
-
-fn today() -> Date { time.date(now()) }
-
-fn house_rulebook() -> Text { anonymous().get("/building").json_at("house_rules") }
-
-const first_password = "mind the doors"
-const second_password = "stand well clear"
-const wrong_password = "mind the gap"
-
-fn body_of(fields: [(Str, Str)], format: BodyType = :json) -> Text {
-  if format is :json {
-    return json.encode(Map.of(fields, ((name, value)) => ("{name}", "{value}")))
-  }
-
-  fields.map(((name, value)) => "{name}={value.percent_encode(space_is_plus: true)}").join("&")
-}
-
-// Returns the body of a request to join or to log in.
-fn credentials(
-  name: Str,
-  code: Str? = none,
-  password: Str = first_password,
-  format: BodyType = :json,
-) -> Text {
-  var fields: List<(Str, Str)> = [("name", name), ("password", password)]
-  if code is some(text) { fields.push(("code", text)) }
-  body_of(fields, format)
-}
-
-fn try_join(
-  name: Str,
-  code: Str? = none,
-  password: Str = first_password,
-  format: BodyType = :json,
-) -> Reply {
-  anonymous().post("/join", credentials(name, code, password, format), format)
-}
-
-fn try_login(name: Str, password: Str = first_password, format: BodyType = :json) -> Reply {
-  anonymous().post("/login", credentials(name, none, password, format), format)
-}
-
-// These two send forms, and most other requests send JSON, so that both are tested.
-fn sign_up(name: Str) -> TestClient { as_user(name).with_login(try_join(name, format: :form)) }
-
-fn log_in(name: Str) -> TestClient { as_user(name).with_login(try_login(name, format: :form)) }
-
-fn change_password(player: TestClient, password: Str, new_password: Str) -> Reply {
-  player.put("/password", body_of([("password", password), ("new_password", new_password)]))
-}
-
-fn leave(player: TestClient, password: Str = first_password, format: BodyType = :json) -> Reply {
-  player.call("DELETE", "/me", body_of([("password", password)], format), format)
-}
-
-fn enter(name: Str, rulebook: Str) -> TestClient {
-  player = sign_up(name)
-  expect player.put("/rulebook", rulebook).status() == 200
-  player
-}
 
 test "the newest rulebook is kept, and survives a crash" with scenarios {
   with_server(() => {
@@ -148,10 +88,6 @@ test "a player who practices without a pause is slowed down, and nobody else is"
   })
 }
 
-fn is_refusal_of(reply: Reply, parameter: Str) -> Bool {
-  reply.status() == 400 and reply.text_at("message").starts_with("{parameter}: ")
-}
-
 test "a mistaken query is refused by name, and uses no practice day" with scenarios {
   with_server(() => {
     ann = sign_up("ann")
@@ -172,16 +108,6 @@ test "a practice reply says which day was played" with scenarios {
     expect seventh.int_at("day") == 7 and seventh.int_at("waits.passengers") == 2854
     expect first.int_at("day") == 1 and first.int_at("waits.passengers") == 2924
   })
-}
-
-// Goes on to the next midnight, without waiting for what happens then.
-fn skip_to_midnight() {
-  move_clock(day - Duration.from_ms(checkpoint().at % day.ms()))
-}
-
-fn pass_night() {
-  skip_to_midnight()
-  wait(10s)
 }
 
 test "a rulebook is played every night, until a newer one takes over" with scenarios {
@@ -213,8 +139,6 @@ test "everyone plays the same workday" with scenarios {
   })
 }
 
-const no_rules = `{"periods":[{"from":"07:00","rules":[]}]}`
-
 test "a night's results rank everyone, and equal rules tie" with scenarios {
   with_server(() => {
     house_rules = house_rulebook()
@@ -227,18 +151,6 @@ test "a night's results rank everyone, and equal rules tie" with scenarios {
     expect night.json_at("results.0.waits") == night.json_at("night.house")
     expect night.int_at("results.2.waits.waiting") == night.int_at("night.house.passengers")
   })
-}
-
-fn places(reply: Reply, list: Str) -> List<Text> {
-  List.filled_by(reply.int_at("{list}.size"), index => {
-    "{reply.int_at("{list}.{index}.rank")} {reply.text_at("{list}.{index}.name")}"
-  })
-}
-
-// Like `places`, with one more figure from each row.
-fn shown(reply: Reply, list: Str, figure: Str) -> List<Text> {
-  lines = places(reply, list)
-  List.filled_by(lines.size, index => "{lines[index]} {reply.int_at("{list}.{index}.{figure}")}")
 }
 
 test "nights are listed newest first, in pages" with scenarios {
@@ -289,15 +201,6 @@ test "the list of nights starts from a date or a page's next, and from nothing e
 
     expect is_refusal_of(anonymous().get("/nights?lmit=2"), "lmit")
   })
-}
-
-// Replaces the bytes of a text from one place to another.
-data Typo { from: u8, size: u8, typed: Text }
-
-fn Typo.made_in(self, text: Str) -> Text {
-  from = Int(@from) % (text.size + 1)
-  to = min(from + Int(@size) % 3, text.size)
-  "{text[..from]}{@typed}{text[to..]}"
 }
 
 test "no parameter is ignored, wherever it stands in the query" (typo: Typo, value: Text)
@@ -713,26 +616,6 @@ test "the hour after midnight doesn't excuse an older night that's unfinished"
   check_health_through([:hold_turns(true), :next_day(:late), :next_day(:midnight)])
 }
 
-const rush_hours_json: [u8] = embed "../examples/rush-hours.json"
-
-fn rush_hours() -> Text { rush_hours_json.utf8_lossy() }
-
-// `fields` is the rest of the body.
-fn compare_rules(player: TestClient, rulebook: Str, fields: Str) -> Reply {
-  player.post("/compare", "\{\"rulebook\":{rulebook},{fields}}")
-}
-
-// Returns one field of each workday's row, as JSON.
-fn column(compared: Reply, field: Str) -> List<Text> {
-  List.filled_by(
-    compared.int_at("workdays.size"),
-    row => compared.json_at("workdays.{row}.{field}"),
-  )
-}
-
-const ten_days = `"days":[1,2,3,4,5,6,7,8,9,10]`
-const first_night = `"nights":["2027-03-01"]`
-
 test "on practice days, rules are compared with those given, or else one's own, or the house's"
     with scenarios {
   with_server(() => {
@@ -768,9 +651,6 @@ test "with no rules, everyone on day 1 waits as long wherever its repair falls" 
     expect report.int_at("waits.penalty") == 2_381_390_434_167
   })
 }
-
-const repair_rule =
-  `{"periods":[{"from":"07:00","rules":[{"calls":{"during_repair":true},"pick":"nearest"}]}]}`
 
 test "a rule for repairs runs the cars in the morning, if that's when one is out" with scenarios {
   with_server(() => {
@@ -1221,10 +1101,6 @@ test "an old session needs the password to delete the account" with scenarios {
   })
 }
 
-fn is_forbidden(reply: Reply, code: Str) -> Bool {
-  reply.status() == 403 and reply.text_at("error") == code
-}
-
 test "leaving without a password asks for one, from ten minutes after logging in" with scenarios {
   with_server(() => {
     ann = sign_up("ann")
@@ -1294,14 +1170,6 @@ test "a token ends 30 days after its login, however often it's used"
     expect ann.get("/rulebook").status() == 401 and log_in("ann").get("/rulebook").status() == 200
   })
 }
-
-const doors_code = "mind-the-doors-2027"
-
-fn with_join_code(code: Str, scenario: fn()) {
-  scenarios.run(main, settings: ["JOIN_CODE={code}"], scenario)
-}
-
-fn is_wrong_code(reply: Reply) -> Bool { is_forbidden(reply, "wrong_code") }
 
 test "only the exact join code makes an account, or tells that a name is taken" with scenarios {
   with_join_code(doors_code, () => {
