@@ -1,13 +1,13 @@
 // A referee for tests that make up hundreds of requests. It plays nights in full, but answers a
 // comparison with the rules and repairs that it was asked to play, so that any leak of those shows.
 import json
-import ./comparison { Comparison, Total, Trial, Unluckiest }
-import ./referee { Referee }
-import ./report
-import ./rulebook { Rulebook }
-import ./story { Story }
-import ./trip { Trip }
-import ./waits
+import ../comparison { Comparison, Total, Trial, Unluckiest }
+import ../referee { Referee }
+import ../report
+import ../rulebook { Rulebook }
+import ../story { Story }
+import ../trip { Trip }
+import ../waits
 
 pub data QuickComparisons {}
 

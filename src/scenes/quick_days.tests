@@ -1,14 +1,14 @@
 // A referee for scenes that are about the league and not the elevators. Its workday has one
 // passenger, whose wait tells which seed and which rules were played.
 import sim
-import ./clock { WallTime }
-import ./passenger { Passenger }
-import ./referee { Referee }
-import ./report { RepairNotice, Report }
-import ./rulebook { Pick, Rulebook }
-import ./story { Story }
-import ./trip { Trip }
-import ./waits { Waits }
+import ../clock { WallTime }
+import ../passenger { Passenger }
+import ../referee { Referee }
+import ../report { RepairNotice, Report }
+import ../rulebook { Pick, Rulebook }
+import ../story { Story }
+import ../trip { Trip }
+import ../waits { Waits }
 
 pub data QuickDays {}
 
