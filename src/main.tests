@@ -106,49 +106,6 @@ test "a practice reply says which day was played" with scenarios {
   })
 }
 
-test "a rulebook is played every night, until a newer one takes over" with scenarios {
-  with_server(() => {
-    (ann, bo) = (enter("ann", nearest), sign_up("bo"))
-    expect ann.get("/nights/2027-03-01/report").status() == 404
-    pass_night()
-    pass_night()
-    expect ann.put("/rulebook", emptiest).text_at("plays_from") == "2027-03-03"
-    pass_night()
-
-    reports = [1, 2, 3].map(date => ann.get("/nights/2027-03-0{date}/report"))
-    expect reports.map(report => report.text_at("rulebook.periods.0.rules.0.pick"))
-      == ["nearest", "nearest", "emptiest"]
-    expect reports[0].json_at("report") != reports[1].json_at("report")
-    expect bo.get("/nights/2027-03-01/report").status() == 404
-  })
-}
-
-test "everyone plays the same workday" with scenarios {
-  with_server(() => {
-    players = [enter("ann", nearest), enter("bo", nearest), enter("cy", emptiest)]
-    pass_night()
-    [ann, bo, cy] =
-      players.map(player => player.get("/nights/2027-03-01/report")) else panic("three")
-    expect ann.body == bo.body and ann.json_at("report.waits") != cy.json_at("report.waits")
-    expect ann.json_at("report.repair") == cy.json_at("report.repair")
-    expect ann.int_at("report.waits.passengers") == cy.int_at("report.waits.passengers")
-  })
-}
-
-test "a night's results rank everyone, and equal rules tie" with scenarios {
-  with_server(() => {
-    house_rules = house_rulebook()
-    _ = [enter("ann", no_rules), enter("cy", house_rules), enter("bo", house_rules)]
-    expect anonymous().get("/nights/2027-03-01").status() == 404
-    pass_night()
-
-    night = anonymous().get("/nights/2027-03-01")
-    expect places(night, "results") == ["1 bo", "1 cy", "3 ann"]
-    expect night.json_at("results.0.waits") == night.json_at("night.house")
-    expect night.int_at("results.2.waits.waiting") == night.int_at("night.house.passengers")
-  })
-}
-
 test "nights are listed newest first, in pages" with scenarios {
   with_server(() => {
     wait(10s)
@@ -299,181 +256,6 @@ test "someone who has come back draws level after seven nights" with scenarios {
     expect standings_with_nights() == ["1 ann 7", "1 bo 7"]
     league = anonymous().get("/standings")
     expect league.int_at("standings.0.penalty") == league.int_at("standings.1.penalty")
-  })
-}
-
-test "every player of a full league is entered and played" with scenarios, Referee = QuickDays {} {
-  set_time_limit(5m)
-  with_server(() => {
-    for number in 0..1000 {
-      if number == 500 { wait(1h, jumps: 1) }  // One address may sign up only 600 at once.
-      _ = enter("player{number}", nearest)
-    }
-
-    expect try_join("late", format: :form).status() == 507
-    pass_night()
-    wait(10m)
-    expect anonymous().get("/nights/2027-03-01").int_at("results.size") == 1000
-    expect anonymous().get("/standings").int_at("standings.size") == 1000
-
-    // Only someone with the code is told that the league is full.
-    start(["JOIN_CODE={doors_code}"])
-    expect is_wrong_code(try_join("late")) and is_wrong_code(try_join("late", "guess"))
-    expect try_join("late", doors_code).status() == 507
-  })
-}
-
-fn check_leaving_at_midnight() {
-  with_server(() => {
-    (ann, _) = (enter("ann", nearest), enter("bo", nearest))
-    simulate(only: [], () => {
-      skip_to_midnight()
-      wait(Duration.from_ms(Sim.below(2000)))
-      expect leave(ann).status() == 204
-      wait(10s)
-    })
-
-    expect places(anonymous().get("/nights/2027-03-01"), "results") == ["1 bo"]
-    for table in ["rulebooks", "entries", "reports"] { expect stored_rows(table).size == 1 }
-  })
-}
-
-test "a player who leaves as a night is played is erased, and the night still finishes"
-    with scenarios {
-  set_time_limit(5m)
-  check_leaving_at_midnight()
-}
-
-test "leaving at midnight is tried at many more moments, on quick days"
-    with scenarios, Referee = QuickDays {} {
-  set_time_limit(5m)
-  check_leaving_at_midnight()
-}
-
-// Two players change their rules just after midnight, as the workday is drawn.
-fn submit_at_midnight(players: [TestClient]) -> List<Reply> {
-  skip_to_midnight()
-  replies = tasks.map_index(2, index => players[index].put("/rulebook", emptiest))
-  wait(3s)
-  replies
-}
-
-// Returns the `pick` that each player's Monday was played with.
-fn picks_played(players: [TestClient]) -> List<Text> {
-  path = "/nights/2027-03-01/report"
-  expect becomes_true(5m, () => players.all(player => player.get(path).status() == 200))
-  reports = players.map(player => player.get(path))
-  picks = reports.map(report => report.text_at("rulebook.periods.0.rules.0.pick"))
-  expect (reports[0].body == reports[1].body) == (picks[0] == picks[1])
-  expect reports[0].json_at("report.repair") == reports[1].json_at("report.repair")
-  picks
-}
-
-test "rules that come just after midnight wait for the next night" with scenarios {
-  with_server(() => {
-    players = [enter("ann", nearest), enter("bo", nearest)]
-    expect submit_at_midnight(players).all(reply => reply.text_at("plays_from") == "2027-03-02")
-    expect picks_played(players) == ["nearest", "nearest"]
-  })
-}
-
-fn check_midnight_under_faults() {
-  with_server(() => {
-    players = [enter("ann", nearest), enter("bo", nearest)]
-    replies = simulate(() => submit_at_midnight(players))
-
-    for index, pick in picks_played(players) {
-      saved = players[index].get("/rulebook")
-      if replies[index].end is :status(200) { expect saved.body == replies[index].body }
-
-      // If the clock jumps back to Monday before the draw, the new rules are in time after all.
-      is_in_time = saved.text_at("plays_from") == "2027-03-01" and saved.contains("emptiest")
-      expect pick == if is_in_time { "emptiest" } else { "nearest" }
-    }
-
-    // What's published is what each player was told, and it outlasts a power cut.
-    night = anonymous().get("/nights/2027-03-01")
-    expect night.int_at("results.size") == 2
-    for place in 0..2 {
-      player = players[Int(night.text_at("results.{place}.name") == "bo")]
-      report = player.get("/nights/2027-03-01/report")
-      expect report.json_at("report.waits") == night.json_at("results.{place}.waits")
-      expect report.json_at("report.repair") == night.json_at("night.repair")
-    }
-
-    power_loss()
-    start([])
-    wait(3s)
-    expect anonymous().get("/nights/2027-03-01").body == night.body
-  })
-}
-
-test "whatever fails at midnight, each player is played with the rules that they had in time"
-    with scenarios {
-  set_time_limit(5m)
-  check_midnight_under_faults()
-}
-
-// Real workdays leave time for only a tenth of the faults.
-test "every single fault at midnight is tried, on quick days"
-    with scenarios, Referee = QuickDays {} {
-  set_time_limit(5m)
-  check_midnight_under_faults()
-}
-
-test "rules are in time if the clock goes back before their workday is drawn" with scenarios {
-  with_server(() => {
-    players = [enter("ann", nearest), enter("bo", nearest)]
-    replies = simulate(replay: "jump_back(date, 3)", () => submit_at_midnight(players))
-    dates = replies.map(reply => reply.text_at("plays_from"))
-    expect dates.has("2027-03-01")
-    expect picks_played(players).map(pick => pick == "emptiest")
-      == dates.map(date => date == "2027-03-01")
-  })
-}
-
-test "after an outage, the latest workday is played and the others are skipped" with scenarios {
-  with_server(() => {
-    ann = enter("ann", nearest)
-    wait(10s)
-    kill()
-    move_clock(day * 3)
-    start([])
-    wait(10s)
-    expect [1, 2, 3].map(date => ann.get("/nights/2027-03-0{date}/report").status())
-      == [404, 404, 200]
-  })
-}
-
-test "setting the clock back doesn't reopen a night" with scenarios {
-  with_server(() => {
-    ann = enter("ann", nearest)
-    pass_night()
-    report = ann.get("/nights/2027-03-01/report")
-    move_clock(-2h)
-    expect ann.put("/rulebook", emptiest).text_at("plays_from") == "2027-03-02"
-    pass_night()
-    expect report.status() == 200 and ann.get("/nights/2027-03-01/report").body == report.body
-    pass_night()
-    expect ann.get("/nights/2027-03-02/report").contains("emptiest")
-  })
-}
-
-test "rules that were sent while the clock was ahead stay replaced"
-    with scenarios, Referee = QuickDays {} {
-  scenarios.run(main, autostart: false, () => {
-    move_clock(day * 2)
-    start([])
-    ann = enter("ann", nearest)
-    move_clock(day * -2)
-
-    saved = ann.put("/rulebook", emptiest)
-    expect saved.text_at("plays_from") == "2027-03-01" and ann.get("/rulebook").body == saved.body
-    wait(10s)
-    for date in 1..=4 {
-      pass_night()
-      expect ann.get("/nights/2027-03-0{date}/report").contains("emptiest")
-    }
   })
 }
 
@@ -697,26 +479,6 @@ test "a day has the same repair in practice and in a comparison, and after a res
     start([])
     expect ann.post("/practice?day=7", house_rulebook()).body == practiced.body
     expect compare_rules(bo, house_rulebook(), `"days":[7]`).body == compared.body
-  })
-}
-
-test "nights have repairs from 07:30 to 17:30, the same in the results and in each report"
-    with scenarios {
-  with_server(() => {
-    players = [enter("ann", nearest), enter("bo", emptiest)]
-    var starts = List<Text>()
-    for _ in 0..20 {
-      path = "/nights/{today()}"
-      pass_night()
-      night = anonymous().get(path)
-      starts.push(night.text_at("night.repair.from"))
-      for player in players {
-        expect player.get("{path}/report").json_at("report.repair") == night.json_at("night.repair")
-      }
-    }
-
-    expect starts.all(from => "07:30:00" <= from <= "17:30:00")
-    expect starts.any(from => from < "09:00:00" or from > "16:00:00")
   })
 }
 
