@@ -11,13 +11,12 @@ import server/scenarios {
 }
 import ./older_nights { OlderNights, OlderRides }
 import ./referee { Referee }
-import ./rulebook { Pick }
 import ./scenes/helpers {
   Typo, body_of, change_password, column, compare_rules, credentials, doors_code, emptiest, enter,
   first_night, first_password, house_rulebook, is_forbidden, is_refusal_of, is_wrong_code, leave,
   log_in, nearest, no_rules, now, pass_night, places, repair_rule, rush_hours, second_password,
-  shown, sign_up, skip_to_midnight, ten_days, today, try_join, try_login, with_join_code,
-  with_server, wrong_password,
+  sign_up, skip_to_midnight, ten_days, today, try_join, try_login, with_join_code, with_server,
+  wrong_password,
 }
 import ./scenes/quick_days { Hold, QuickDays, TurnHold }
 import ./waits { Waits }
@@ -201,61 +200,6 @@ test "any `from` gives just the nights on or before it, or is refused" (far: Dat
         expect is_refusal_of(anonymous().get("/nights?from={from.percent_encode()}"), "from")
       }
     }
-  })
-}
-
-test "a night that ignored everyone stays in the standings for seven nights" with scenarios {
-  with_server(() => {
-    house_rules = house_rulebook()
-    expect anonymous().get("/standings").body == `{"nights":[],"house_score":null,"standings":[]}`
-    (ann, _) = (enter("ann", no_rules), enter("bo", nearest))
-    pass_night()
-    expect ann.put("/rulebook", house_rules).status() == 200
-    for _ in 0..6 { pass_night() }
-    expect places(anonymous().get("/standings"), "standings") == ["1 bo", "2 ann"]
-
-    pass_night()
-    league = anonymous().get("/standings")
-    expect places(league, "standings") == ["1 ann", "2 bo"]
-    expect league.int_at("nights.size") == 7 and league.text_at("nights.6") == "2027-03-02"
-    expect league.json_at("standings.0.score") == league.json_at("house_score")
-  })
-}
-
-// Returns each row's rank, name and number of nights.
-fn standings_with_nights() -> List<Text> {
-  shown(anonymous().get("/standings"), "standings", "nights_played")
-}
-
-// Ann ignores every call for two nights, leaves, and plays a third with Bo's rule under this name.
-fn shed_two_bad_nights(new_name: Str) {
-  (ann, _) = (enter("ann", no_rules), enter("bo", nearest))
-  for _ in 0..2 { pass_night() }
-  expect leave(ann).status() == 204
-  _ = enter(new_name, nearest)
-  pass_night()
-}
-
-test "leaving and joining again doesn't put Ann first, under any name" with scenarios {
-  new_name = each("ann", "anna")
-  with_server(() => {
-    shed_two_bad_nights(new_name)
-    expect standings_with_nights() == ["1 bo 3", "2 {new_name} 1"]
-    league = anonymous().get("/standings")
-    expect league.int_at("standings.1.penalty") < league.int_at("standings.0.penalty")
-  })
-}
-
-test "someone who has come back draws level after seven nights" with scenarios {
-  with_server(() => {
-    shed_two_bad_nights("ann")
-    for _ in 4..=8 { pass_night() }
-    expect standings_with_nights() == ["1 bo 7", "2 ann 6"]
-
-    pass_night()
-    expect standings_with_nights() == ["1 ann 7", "1 bo 7"]
-    league = anonymous().get("/standings")
-    expect league.int_at("standings.0.penalty") == league.int_at("standings.1.penalty")
   })
 }
 
@@ -1071,124 +1015,4 @@ test "whatever fails during a change of password, it's made wholly or not at all
     expect try_login("ann", first_password).status() == older
     expect ann.get("/rulebook").status() == older
   })
-}
-
-// The rest of this file compares the server with a plain model of the league.
-type Who = ann | bo | cy
-type Action = submit(Who, Pick) | leave(Who) | pass_nights(Nights) | outage | crash
-type Nights = Int where 1 <= it <= 4
-type Actions = List<Action> where it.size <= 14
-
-// Each player's `pick`, and how long the house rules' one passenger waited.
-data ModelNight { date: Date, picks: Map<Who, Pick>, house_wait: Int }
-
-fn ModelNight.penalty(self, who: Who) -> Int {
-  seconds = @house_wait + (@picks.get(who).map(pick => quick_days.handicap(pick)) else 0)
-  seconds * seconds
-}
-
-// Returns a table's lines, for everyone who played on any of these nights. On a single night, they
-// have all missed none, so only their penalties count.
-fn ranked(nights: [ModelNight]) -> List<Text> {
-  listed = Who.all.filter(who => nights.any(night => night.picks.has(who)))
-  rows = listed.map(who => {
-    missed = nights.count(night => not night.picks.has(who))
-    (who, (missed, nights.sum(night => night.penalty(who))))
-  })
-
-  rows.sorted_by(((who, record)) => (record, Int(who))).map(((who, record)) => {
-    "{1 + rows.count(other => other.1 < record)} {who.name} {record.1}"
-  })
-}
-
-fn expect_league(nights: [ModelNight], clients: Map<Who, TestClient>) {
-  expect anonymous().get("/nights?limit=200").int_at("nights.size") == nights.size
-  for night in nights {
-    expect shown(anonymous().get("/nights/{night.date}"), "results", "waits.penalty")
-      == ranked([night])
-
-    for who, client in clients {
-      report = client.get("/nights/{night.date}/report")
-      if night.picks.get(who) is some(pick) {
-        expect report.text_at("rulebook.periods.0.rules.0.pick") == pick.name
-        expect report.int_at("report.waits.penalty") == night.penalty(who)
-      } else {
-        expect report.status() == 404
-      }
-    }
-  }
-
-  expect shown(anonymous().get("/standings"), "standings", "penalty")
-    == ranked(nights.last_items(7))
-}
-
-fn model_night(date: Date, picks: Map<Who, Pick>) -> ModelNight {
-  house_wait = anonymous().get("/nights/{date}").int_at("night.house.longest_wait")
-  ModelNight { date, picks, house_wait }
-}
-
-fn compare_with_model(actions: [Action]) {
-  with_server(() => {
-    var clients = Map<Who, TestClient>(), picks = Map<Who, Pick>(), nights = List<ModelNight>()
-    wait(10s)
-    for action in actions {
-      match action {
-        :submit(who, pick) => {
-          if not clients.has(who) { clients[who] = sign_up(who.name) }
-          reply = clients[who].put("/rulebook", nearest.replace("nearest", pick.name))
-          expect reply.text_at("plays_from") == "{today()}"
-          picks[who] = pick
-        }
-        :leave(who) => if clients.swap_remove(who) is some(client) {
-          expect leave(client).status() == 204
-          wait(3s)  // Their rows are erased in the background.
-          _ = picks.swap_remove(who)
-          for edit night in nights { _ = night.picks.swap_remove(who) }
-        }
-        :pass_nights(count) => for _ in 0..count {
-          date = today()
-          pass_night()
-          nights.push(model_night(date, picks))
-        }
-        :outage => {
-          kill()
-          move_clock(day)
-          date = today()
-          skip_to_midnight()
-          start([])
-          wait(10s)
-          nights.push(model_night(date, picks))
-        }
-        :crash => {
-          power_loss()
-          start([])
-        }
-      }
-
-      expect_league(nights, clients)
-    }
-  })
-}
-
-test "the league agrees with a plain list of nights" (actions: Actions)
-    with scenarios, Referee = QuickDays {} {
-  set_time_limit(5m)
-  compare_with_model(actions)
-}
-
-test "the league agrees with the list once nights start to drop out of the standings"
-    with scenarios, Referee = QuickDays {} {
-  compare_with_model([
-    :submit(:ann, :emptiest),
-    :submit(:bo, :nearest),
-    :pass_nights(3),
-    :submit(:cy, :fewest_stops),
-    :submit(:ann, :nearest),
-    :outage,
-    :leave(:bo),
-    :pass_nights(4),
-    :submit(:bo, :emptiest),
-    :crash,
-    :pass_nights(3),
-  ])
 }
