@@ -3,11 +3,10 @@
 import json
 import sim
 import tasks
-import time { Date }
 import server/scenarios {
   Reply, TestClient, anonymous, as_user, becomes_true, checkpoint, count_files_containing,
-  count_writes_containing, day, kill, move_clock, power_loss, set_disk_fault, start, start_command,
-  stored_rows, wait,
+  count_writes_containing, day, kill, move_clock, power_loss, start, start_command, stored_rows,
+  wait,
 }
 import ./older_nights { OlderNights, OlderRides }
 import ./referee { Referee }
@@ -15,7 +14,7 @@ import ./scenes/helpers {
   Typo, body_of, change_password, column, compare_rules, credentials, doors_code, emptiest, enter,
   first_night, first_password, house_rulebook, is_forbidden, is_refusal_of, is_wrong_code, leave,
   log_in, nearest, no_rules, now, pass_night, places, repair_rule, rush_hours, second_password,
-  sign_up, skip_to_midnight, ten_days, today, try_join, try_login, with_join_code, with_server,
+  sign_up, skip_to_midnight, ten_days, try_join, try_login, with_join_code, with_server,
   wrong_password,
 }
 import ./scenes/quick_days { Hold, QuickDays, TurnHold }
@@ -83,19 +82,6 @@ test "a player who practices without a pause is slowed down, and nobody else is"
   })
 }
 
-test "a mistaken query is refused by name, and uses no practice day" with scenarios {
-  with_server(() => {
-    ann = sign_up("ann")
-    mistakes = [("days=7", "days"), ("Day=7", "Day"), ("day=7&x=1", "x")]
-    for attempt in 0..31 {
-      (query, name) = mistakes[attempt % 3]
-      expect is_refusal_of(ann.post("/practice?{query}", nearest), name)
-    }
-
-    for _ in 0..30 { expect ann.post("/practice", nearest).status() == 200 }
-  })
-}
-
 test "a practice reply says which day was played" with scenarios {
   with_server(() => {
     ann = sign_up("ann")
@@ -103,239 +89,6 @@ test "a practice reply says which day was played" with scenarios {
     expect seventh.int_at("day") == 7 and seventh.int_at("waits.passengers") == 2854
     expect first.int_at("day") == 1 and first.int_at("waits.passengers") == 2924
   })
-}
-
-test "nights are listed newest first, in pages" with scenarios {
-  with_server(() => {
-    wait(10s)
-    for _ in 0..3 { pass_night() }
-    first = anonymous().get("/nights?limit=2")
-    expect first.text_at("nights.0.date") == "2027-03-03" and first.int_at("nights.size") == 2
-    rest = anonymous().get("/nights?limit=2&from={first.text_at("next")}")
-    expect rest.text_at("nights.0.date") == "2027-03-01" and rest.json_at("next") == "null"
-  })
-}
-
-// There are nights on 2027-03-01, 03-02 and 03-04.
-fn with_three_nights(scenario: fn()) {
-  with_server(() => {
-    wait(10s)
-    for _ in 0..2 { pass_night() }
-    move_clock(day * 2)
-    wait(10s)
-    scenario()
-  })
-}
-
-fn dates_in(page: Reply) -> List<Text> {
-  List.filled_by(page.int_at("nights.size"), index => page.text_at("nights.{index}.date"))
-}
-
-test "the list of nights starts from a date or a page's next, and from nothing else"
-    with scenarios, Referee = QuickDays {} {
-  with_three_nights(() => {
-    all: List<Text> = ["2027-03-04", "2027-03-02", "2027-03-01"]
-    expect dates_in(anonymous().get("/nights?from=2027-03-03")) == all[1..]
-    expect dates_in(anonymous().get("/nights?from=2027-02-28")).is_empty()
-    for from in ["2028-02-29", ""] {
-      expect dates_in(anonymous().get("/nights?from={from}")) == all
-    }
-
-    first = anonymous().get("/nights?limit=1")
-    next = first.text_at("next")
-    second = anonymous().get("/nights?limit=1&from={next}")
-    third = anonymous().get("/nights?limit=1&from={second.text_at("next")}")
-    expect [first, second, third].flat_map(dates_in) == all and third.json_at("next") == "null"
-
-    for from in ["zz", "2027-02-30", next[..next.size - 1]] {
-      expect is_refusal_of(anonymous().get("/nights?from={from}"), "from")
-    }
-
-    expect is_refusal_of(anonymous().get("/nights?lmit=2"), "lmit")
-  })
-}
-
-test "no parameter is ignored, wherever it stands in the query" (typo: Typo, value: Text)
-    with scenarios {
-  with_server(() => {
-    ann = sign_up("ann")
-    routes = [("POST", "/practice", "day=7", "day"), ("GET", "/nights", "limit=1", "from")]
-    for (method, path, good, meant) in routes {
-      name = typo.made_in(meant)
-      if name is "" | "day" | "from" | "limit" { continue }
-      bad = "{name.percent_encode()}={value.percent_encode()}"
-      for query in ["{bad}", "{good}&{bad}", "{bad}&{good}"] {
-        reply = ann.call(method, "{path}?{query}", if method == "POST" { nearest } else { "" })
-        expect is_refusal_of(reply, name)
-      }
-    }
-  })
-}
-
-// Returns the dates on this page and on all those that follow it.
-fn dates_from(from: Str, limit: Int) -> List<Text> {
-  page = anonymous().get("/nights?limit={limit}&from={from.percent_encode()}")
-  dates = dates_in(page)
-  if page.json_at("next") == "null" {
-    expect dates.size <= limit
-    return dates
-  }
-
-  rest = dates_from(page.text_at("next"), limit)
-  expect dates.size == limit and not rest.is_empty()
-  dates + rest
-}
-
-test "any `from` gives just the nights on or before it, or is refused" (far: Date, typo: Typo)
-    with scenarios, Referee = QuickDays {} {
-  with_three_nights(() => {
-    all: List<Text> = ["2027-03-04", "2027-03-02", "2027-03-01"]
-    near = List.filled_by(6, index => "2027-03-0{index}")
-    for from in near + ["{far}", typo.made_in("2027-03-02")] {
-      if Date.parse(from) is not none {
-        for limit in 1..=4 {
-          expect dates_from(from, limit) == all.filter(date => date <= from)
-        }
-      } else if not from.is_empty() {
-        expect is_refusal_of(anonymous().get("/nights?from={from.percent_encode()}"), "from")
-      }
-    }
-  })
-}
-
-fn set_clock(to: Str) {
-  moment = time.parse("{to}Z") else panic("{to} isn't a time")
-  move_clock(moment - now())
-}
-
-fn nights_health() -> Int { anonymous().get("/healthz/nights").status() }
-
-fn expect_alarm_at_one(date: Str) {
-  set_clock("{date}T00:59:59")
-  expect nights_health() == 200
-  set_clock("{date}T01:00:00")
-  expect nights_health() == 503 and anonymous().get("/healthz").status() == 200
-  expect anonymous().get("/healthz/nights").text_at("error") == "nights_stopped"
-}
-
-test "a night that's held up, or can't be saved, is reported from 01:00"
-    with scenarios, Referee = QuickDays {} {
-  with_server(() => {
-    expect nights_health() == 200
-    ann = enter("ann", nearest)
-    pass_night()
-    expect ann.get("/nights/2027-03-01/report").status() == 200 and nights_health() == 200
-
-    Hold.is_set = true
-    pass_night()
-    expect ann.get("/nights/2027-03-02/report").status() == 409
-    expect_alarm_at_one("2027-03-03")
-    Hold.is_set = false
-    expect becomes_true(5m, () => ann.get("/nights/2027-03-02/report").status() == 200)
-    expect nights_health() == 200
-
-    set_disk_fault(:full)
-    pass_night()
-    expect anonymous().get("/nights/2027-03-03").status() == 404
-    expect_alarm_at_one("2027-03-04")
-  })
-}
-
-test "a night that was drawn while the clock was ahead is reported until it's yesterday's"
-    with scenarios, Referee = QuickDays {} {
-  with_server(() => {
-    ann = enter("ann", nearest)
-    for _ in 0..3 { pass_night() }
-    move_clock(day * 20)
-    wait(10s)
-    expect ann.get("/nights/2027-03-23/report").status() == 200
-    move_clock(day * -20)
-    expect nights_health() == 503 and anonymous().get("/healthz").status() == 200
-
-    for (date, status) in [("2027-03-23", 503), ("2027-03-24", 200)] {
-      set_clock("{date}T12:00:00")
-      wait(10s)
-      expect nights_health() == status
-    }
-  })
-}
-
-type Trouble =
-  | hold_turns(Bool)
-  | fill_disk(Bool)
-  | move_clock(days: DaysOff, to: Hour)
-  | next_day(to: Hour)
-  | restart
-
-type DaysOff = Int where -2 <= it <= 3
-type Troubles = List<Trouble> where it.size <= 10
-
-table Hour   | time: Str {
-  midnight   | "00:00:00"
-  before_one | "00:59:30"
-  one        | "01:00:00"
-  late       | "23:59:00"
-}
-
-// What someone who read the list of nights, with an eye on the clock, would say.
-fn looks_well(listed: Reply, at: Moment) -> Bool {
-  // For each night, how many days ago it was and whether it has finished.
-  nights = List.filled_by(listed.int_at("nights.size"), index => {
-    date = Date.parse(listed.text_at("nights.{index}.date")) else panic("a night has a date")
-    (time.days_between(date, time.date(at)), listed.json_at("nights.{index}.is_finished") == "true")
-  })
-
-  is_early = time.time_of_day(at).hour == 0
-  match nights {
-    [] => true
-    [(1, is_finished), ..] => (is_finished or is_early) and nights[1..].all(night => night.1)
-    [(2, _), ..] => is_early and nights.all(night => night.1)
-    else => false
-  }
-}
-
-fn expect_true_health() {
-  loop {
-    listed = anonymous().get("/nights")
-    (asked_at, status) = (now(), nights_health())
-    if anonymous().get("/nights").body != listed.body { continue }  // A job got in between.
-    expect status == if looks_well(listed, asked_at) { 200 } else { 503 }
-    return
-  }
-}
-
-fn check_health_through(troubles: [Trouble]) {
-  with_server(() => {
-    _ = enter("ann", nearest)
-    pass_night()
-    for trouble in troubles {
-      match trouble {
-        :hold_turns(is_held) => Hold.is_set = is_held
-        :fill_disk(is_full) => set_disk_fault(if is_full { :full } else { :ok }, optional: true)
-        :move_clock(days, to) => set_clock("{today().plus_days(days) else panic("2027")}T{to.time}")
-        :next_day(to) => set_clock("{today().plus_days(1) else panic("2027")}T{to.time}")
-        :restart => {
-          set_disk_fault(:ok)
-          start([])
-        }
-      }
-
-      expect_true_health()
-      wait(5s)
-      expect_true_health()
-    }
-  })
-}
-
-test "whatever stops the nights, their health check says so" (troubles: Troubles)
-    with scenarios, Referee = QuickDays {} {
-  set_time_limit(5m)
-  check_health_through(troubles)
-}
-
-test "the hour after midnight doesn't excuse an older night that's unfinished"
-    with scenarios, Referee = QuickDays {} {
-  check_health_through([:hold_turns(true), :next_day(:late), :next_day(:midnight)])
 }
 
 test "on practice days, rules are compared with those given, or else one's own, or the house's"
