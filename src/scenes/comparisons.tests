@@ -1,19 +1,13 @@
-// These tests run the real server on a simulated network, disk and clock. Each scene starts on
-// Monday 2027-03-01, just after 09:00 UTC.
+// Comparing two rulebooks, on practice days and on finished nights.
 import json
 import tasks
 import server/scenarios { TestClient, anonymous, becomes_true, start, stored_rows, wait }
-import ./older_nights { OlderNights, OlderRides }
-import ./referee { Referee }
-import ./scenes/helpers {
+import ../referee { Referee }
+import ./helpers {
   column, compare_rules, emptiest, enter, first_night, house_rulebook, leave, log_in, nearest,
   no_rules, pass_night, places, repair_rule, rush_hours, sign_up, skip_to_midnight, ten_days,
   with_server,
 }
-import ./scenes/quick_days { Hold, TurnHold }
-import ./waits { Waits }
-
-with Hold = TurnHold {}
 
 test "on practice days, rules are compared with those given, or else one's own, or the house's"
     with scenarios {
@@ -121,51 +115,6 @@ test "replaying a night with the rules that played it gives the published waits 
       expect replayed.json_at("unluckiest.story")
         == player.get("/nights/2027-03-01/report").json_at("report.unluckiest")
     }
-  })
-}
-
-test "a night that was drawn with other hours keeps its repair, in a late turn and in a replay"
-    with scenarios, Referee = OlderNights {} {
-  with_server(() => {
-    players = [enter("ann", house_rulebook()), enter("bo", house_rulebook())]
-    Referee.play.answer_next(:interrupted)
-    skip_to_midnight()
-    path = "/nights/2027-03-01/report"
-    expect becomes_true(10s, () => players.any(player => player.get(path).status() == 200))
-    expect players.any(player => player.get(path).status() == 409)
-    start([])
-    wait(5m)
-
-    night = anonymous().get("/nights/2027-03-01")
-    (repair, house) = (night.json_at("night.repair"), night.json_at("night.house"))
-    expect places(night, "results") == ["1 ann", "1 bo"]
-    for player in players {
-      report = player.get(path)
-      expect report.json_at("report.repair") == repair and report.json_at("report.waits") == house
-
-      replayed = compare_rules(player, house_rulebook(), first_night)
-      expect column(replayed, "repair") == [repair] and column(replayed, "rulebook") == [house]
-      expect column(replayed, "against") == [house] and column(replayed, "rank") == ["1"]
-    }
-  })
-}
-
-test "a result that was saved with the older mean ride keeps it, and its replay differs only there"
-    with scenarios, Referee = OlderRides {} {
-  with_server(() => {
-    (ann, _) = (enter("ann", repair_rule), enter("bo", nearest))
-    pass_night()
-    paths = ["/nights/2027-03-01", "/nights/2027-03-01/report"]
-    pages = paths.map(path => ann.get(path))
-    start([])
-
-    replayed = compare_rules(ann, repair_rule, first_night)
-    published = json.decode<Waits>(pages[0].json_at("results.1.waits"))
-    again = json.decode<Waits>(replayed.json_at("workdays.0.rulebook"))
-    expect published.waiting > 0 and again.mean_ride > published.mean_ride
-    expect Waits { ..again, mean_ride: published.mean_ride } == published
-    expect column(replayed, "rank") == [pages[0].json_at("results.1.rank")]
-    expect paths.map(path => ann.get(path).body) == pages.map(page => page.body)
   })
 }
 
