@@ -4,9 +4,9 @@ import tasks
 import server/scenarios { TestClient, anonymous, becomes_true, start, stored_rows, wait }
 import ../referee { Referee }
 import ./helpers {
-  column, compare_rules, emptiest, enter, first_night, house_rulebook, leave, log_in, nearest,
-  no_rules, pass_night, places, repair_rule, rush_hours, sign_up, skip_to_midnight, ten_days,
-  with_server,
+  column, compare_rules, emptiest, enter, first_night, house_rulebook, leave, log_in, names_field,
+  nearest, no_rules, pass_night, places, repair_rule, rush_hours, sign_up, skip_to_midnight,
+  ten_days, with_server,
 }
 
 test "on practice days, rules are compared with those given, or else one's own, or the house's"
@@ -34,6 +34,18 @@ test "on practice days, rules are compared with those given, or else one's own, 
     given = compare_rules(ann, nearest, `"days":[1],"against":` + nearest)
     expect column(given, "against_rules") == [`"given"`] and given.int_at("tied") == 1
     expect given.json_at("cars_sent") == "[[1734]]"
+  })
+}
+
+test "a null counts as left out, and a period from closing time changes nothing" with scenarios {
+  with_server(() => {
+    ann = enter("ann", nearest)
+    same = compare_rules(ann, nearest, `"days":[1],"nights":null,"against":null`)
+    expect column(same, "against_rules") == [`"own"`] and same.int_at("tied") == 1
+
+    longer = nearest.replace("]}]}", `]},{"from":"20:00","rules":[]}]}`)
+    compared = compare_rules(ann, longer, `"days":[1],"against":` + nearest)
+    expect compared.int_at("tied") == 1 and compared.json_at("cars_sent") == "[[1734],[]]"
   })
 }
 
@@ -195,8 +207,8 @@ test "a comparison needs a token, good rulebooks and one list of 1 to 10 differe
     expect compare_rules(ann, nearest, `"nights":` + eleven).status() == 400
 
     first = compare_rules(ann, `{"periods":[]}`, `"days":[1]`)
-    expect first.status() == 400 and first.text_at("field") == "rulebook.periods"
+    expect names_field(first, "rulebook.periods")
     second = compare_rules(ann, nearest, first_night + `,"against":{"periods":[]}`)
-    expect second.status() == 400 and second.text_at("field") == "against.periods"
+    expect names_field(second, "against.periods")
   })
 }

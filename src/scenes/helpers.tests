@@ -35,11 +35,15 @@ pub fn pass_night() {
 
 pub const nearest = `{"periods":[{"from":"07:00","rules":[{"pick":"nearest"}]}]}`
 pub const emptiest = `{"periods":[{"from":"07:00","rules":[{"pick":"emptiest"}]}]}`
-
 pub const no_rules = `{"periods":[{"from":"07:00","rules":[]}]}`
 
 pub const repair_rule =
   `{"periods":[{"from":"07:00","rules":[{"calls":{"during_repair":true},"pick":"nearest"}]}]}`
+
+// Returns `nearest` with a title.
+pub fn titled(title: Str) -> Text {
+  nearest.replace(`"periods"`, "\"title\":{json.quote(title)},\"periods\"")
+}
 
 const rush_hours_json: [u8] = embed "../../examples/rush-hours.json"
 
@@ -143,6 +147,10 @@ pub fn shown(reply: Reply, list: Str, figure: Str) -> List<Text> {
 
 pub fn is_refusal_of(reply: Reply, parameter: Str) -> Bool {
   reply.status() == 400 and reply.text_at("message").starts_with("{parameter}: ")
+}
+
+pub fn names_field(reply: Reply, field: Str) -> Bool {
+  reply.status() == 400 and reply.text_at("field") == field
 }
 
 pub fn is_forbidden(reply: Reply, code: Str) -> Bool {

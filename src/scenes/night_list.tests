@@ -2,7 +2,7 @@
 import time { Date }
 import server/scenarios { Reply, anonymous, day, move_clock, wait }
 import ../referee { Referee }
-import ./helpers { Typo, is_refusal_of, pass_night, with_server }
+import ./helpers { Typo, is_refusal_of, names_field, pass_night, with_server }
 import ./quick_days { Hold, QuickDays, TurnHold }
 
 with Hold = TurnHold {}
@@ -15,6 +15,15 @@ test "nights are listed newest first, in pages" with scenarios {
     expect first.text_at("nights.0.date") == "2027-03-03" and first.int_at("nights.size") == 2
     rest = anonymous().get("/nights?limit=2&from={first.text_at("next")}")
     expect rest.text_at("nights.0.date") == "2027-03-01" and rest.json_at("next") == "null"
+  })
+}
+
+test "a page has one limit, from 1 to 200" with scenarios {
+  with_server(() => {
+    expect anonymous().get("/nights?limit=200").status() == 200
+    for query in ["limit=0", "limit=201", "limit=1&limit=2"] {
+      expect names_field(anonymous().get("/nights?{query}"), "limit")
+    }
   })
 }
 

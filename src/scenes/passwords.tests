@@ -55,6 +55,12 @@ test "a new password doesn't give back any practice days" with scenarios {
   })
 }
 
+test "a new password is checked before the old one is" with scenarios {
+  with_server(() => {
+    expect change_password(sign_up("ann"), wrong_password, "short").status() == 400
+  })
+}
+
 fn expect_same_verdict_as_joining(name: Str, password: Str) {
   joined = try_join(name, password: password)
   if joined.status() == 200 {

@@ -1,7 +1,42 @@
-// Playing a rulebook on a practice day.
+// The building's figures, and playing a rulebook on a practice day.
 import server/scenarios { anonymous, start }
 import ./helpers {
-  column, compare_rules, house_rulebook, nearest, no_rules, repair_rule, sign_up, with_server,
+  column, compare_rules, house_rulebook, nearest, no_rules, repair_rule, rush_hours, sign_up,
+  with_server,
+}
+
+test "anyone can read the building's figures" with scenarios {
+  with_server(() => {
+    building = anonymous().get("/building")
+    figures = [
+      ("lobby", 0),
+      ("cafeteria", 8),
+      ("top_floor", 15),
+      ("cars", 4),
+      ("capacity", 12),
+      ("seconds_per_floor", 2),
+      ("seconds_to_open", 3),
+      ("seconds_to_close", 4),
+    ]
+    for (name, figure) in figures { expect building.int_at(name) == figure }
+    expect building.text_at("opens") == "07:00:00" and building.text_at("closes") == "20:00:00"
+  })
+}
+
+test "the example rulebook gets the report that README.md shows" with scenarios {
+  with_server(() => {
+    report = sign_up("ann").post("/practice", rush_hours())
+    expect report.int_at("day") == 1
+    expect report.json_at("repair") == `{"car":"B","from":"16:55:00","until":"18:10:00"}`
+    expect report.int_at("waits.delivered") == 2924 and report.int_at("waits.penalty") == 1_418_323
+    expect report.json_at("waits.score") == "22.0"
+
+    expect report.text_at("unluckiest.name") == "Hiro Patel"
+    expect report.int_at("unluckiest.wait") == 119
+    expect report.int_at("unluckiest.from") == 6 and report.int_at("unluckiest.to") == 8
+    expect report.int_at("unluckiest.lines.size") == 8
+    expect report.text_at("unluckiest.lines.0.at") == "12:41:03"
+  })
 }
 
 test "a practice day is the same for everyone, and submits nothing" with scenarios {

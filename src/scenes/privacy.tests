@@ -7,14 +7,13 @@ import server/two_worlds
 import ../referee { Referee }
 import ./helpers {
   change_password, compare_rules, emptiest, enter, first_night, first_password, leave, log_in,
-  nearest, pass_night, second_password, sign_up, today, with_server, wrong_password,
+  nearest, pass_night, second_password, sign_up, titled, today, with_server, wrong_password,
 }
 import ./quick_comparisons { QuickComparisons }
 
 fn set_up_customer(name: Str) -> Customer {
-  titled = nearest.replace(`"periods"`, `"title":"rules of NAME","periods"`).replace("NAME", name)
-  owner =
-    as_user(name).with_login(change_password(enter(name, titled), first_password, first_password))
+  player = enter(name, titled("rules of {name}"))
+  owner = as_user(name).with_login(change_password(player, first_password, first_password))
   spare = log_in(name)
   played = today()
   pass_night()

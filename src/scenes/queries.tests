@@ -1,6 +1,6 @@
 // A query parameter that a route doesn't take is refused.
-import server/scenarios
-import ./helpers { Typo, is_refusal_of, nearest, sign_up, with_server }
+import server/scenarios { anonymous }
+import ./helpers { Typo, is_refusal_of, names_field, nearest, sign_up, with_server }
 
 test "a mistaken query is refused by name, and uses no practice day" with scenarios {
   with_server(() => {
@@ -29,5 +29,12 @@ test "no parameter is ignored, wherever it stands in the query" (typo: Typo, val
         expect is_refusal_of(reply, name)
       }
     }
+  })
+}
+
+test "a bad value or body is named before an unknown parameter" with scenarios {
+  with_server(() => {
+    expect names_field(anonymous().get("/nights?limit=0&x=1"), "limit")
+    expect names_field(sign_up("ann").post("/practice?x=1", `{"periods":[]}`), "periods")
   })
 }

@@ -9,6 +9,15 @@ import ./quick_days { Hold, QuickDays, TurnHold }
 
 with Hold = TurnHold {}
 
+test "logging out ends that token, and no other" with scenarios {
+  with_server(() => {
+    (first, second) = (sign_up("ann"), log_in("ann"))
+    expect second.post("/logout", "").status() == 204
+    expect second.get("/rulebook").status() == 401 and second.post("/logout", "").status() == 401
+    expect first.get("/rulebook").status() == 404  // She's signed in, but has no rules yet.
+  })
+}
+
 test "a token ends 30 days after its login, however often it's used"
     with scenarios, Referee = QuickDays {} {
   with_server(() => {
