@@ -1,9 +1,8 @@
+import ./samples { no_repair }
 import ./tower { Floor }
 import ./workday { Repair }
 
-const late_repair = Repair { car: 3, from: clock.closing, until: clock.closing }
-
-fn with_queue(people: Size, from: Floor, to: Floor, repair: Repair = late_repair) -> Building {
+fn with_queue(people: Size, from: Floor, to: Floor, repair: Repair = no_repair) -> Building {
   passengers =
     List.filled_by(people, person => { Passenger { person, arrives: clock.opening, from, to } })
   Building(Workday { passengers, repair })
@@ -34,7 +33,7 @@ test "calls are listed oldest first, and then by floor, whoever is behind them" 
     Passenger { ..late, from: 7 },
     Passenger { ..late, from: 2 },
   ]
-  var building = Building(Workday { passengers, repair: late_repair })
+  var building = Building(Workday { passengers, repair: no_repair })
   building.drive(:stay, 10)
   expect building.calls.map(call => (call.landing.floor, call.lit_since - clock.opening))
     == [(9, 5), (2, 6), (7, 6)]
@@ -64,7 +63,7 @@ test "at closing, each passenger is delivered, riding or waiting" {
   first = Passenger { person: 0, arrives: clock.opening, from: 0, to: 1 }
   second = Passenger { ..first, person: 1, to: 9 }
   third = Passenger { ..first, person: 2, from: 4 }
-  var building = Building(Workday { passengers: [first, second, third], repair: late_repair })
+  var building = Building(Workday { passengers: [first, second, third], repair: no_repair })
   building.drive(:open(:up), car.seconds_to_open + 2)
   building.drive(:go(:up), car.seconds_to_close + car.seconds_per_floor)
   building.drive(:open(none), car.seconds_to_open + 1)

@@ -1,14 +1,9 @@
 import ./passenger { Passenger }
 import ./rulebook { house, Pick, Posting }
 import ./rushes { Group, rush }
-
-const rush_hours_json: [u8] = embed "../examples/rush-hours.json"
+import ./samples { all_day, read_rules, rush_hours_json }
 
 fn rush_hours() -> Rulebook { json.decode<Rulebook>(rush_hours_json) }
-
-fn all_day(rules: Str) -> Rulebook {
-  json.decode<Rulebook>(`{"periods":[{"from":"07:00","rules":[LIST]}]}`.replace("LIST", rules))
-}
 
 fn outcome_on(number: u32, workday: Workday, rulebook: Rulebook, against: Rulebook) -> Outcome {
   play(rulebook, Trial { occasion: :practice(number), workday, against, against_rules: :given })
@@ -72,19 +67,21 @@ test "they lose on days 13 to 15, and by penalty on a day when the scores are le
 }
 
 test "a rule that's never reached sends no cars, and one that takes calls over does" {
-  nearest = all_day(`{"pick":"nearest"}`)
-  unused = on_days([1], all_day(`{"pick":"nearest"},{"pick":"emptiest"}`), nearest)
+  nearest = all_day(read_rules(`{"pick":"nearest"}`))
+  unused = on_days([1], all_day(read_rules(`{"pick":"nearest"},{"pick":"emptiest"}`)), nearest)
   expect penalties(unused) == [(8_234_150, 8_234_150)] and unused.cars_sent == [[1734, 0]]
   expect (unused.won, unused.lost, unused.tied) == (0, 0, 1)
 
-  rescue = all_day(`{"calls":{"lit_for_at_least":30},"pick":"fewest_stops"},{"pick":"nearest"}`)
+  rescue = all_day(
+    read_rules(`{"calls":{"lit_for_at_least":30},"pick":"fewest_stops"},{"pick":"nearest"}`)
+  )
   rescued = on_days([1], rescue, nearest)
   expect penalties(rescued) == [(3_944_686, 8_234_150)] and rescued.cars_sent == [[687, 1800]]
   expect rescued.won == 1
 }
 
 test "a total's median is of everyone, even if nobody is picked up" {
-  compared = on_days([1, 2], all_day(""), house)
+  compared = on_days([1, 2], all_day([]), house)
   total = compared.total.rulebook
   expect compared.lost == 2 and compared.cars_sent == [[]]
   expect total is Waits { passengers: 5750, waiting: 5750, penalty: 4_711_362_486_734, .. }
@@ -113,8 +110,7 @@ test "each hour and floor has both sides' waits, for everyone who began to wait 
   cars: [Posting; 4],
   days: [u32; 2],
 ) {
-  var tried = all_day(`{"pick":"PICK"}`.replace("PICK", pick.name))
-  tried.periods[0].cars = cars
+  tried = all_day(read_rules(`{"pick":"PICK"}`.replace("PICK", pick.name)), cars)
   compared = on_days(days, tried, house)
   trips = days.flat_map(number => day.play(tried, workday.draw(number)).trips)
   against = days.flat_map(number => day.play(house, workday.draw(number)).trips)

@@ -1,14 +1,9 @@
 import ./car
-import ./clock { WallTime }
-import ./rulebook { CallFilter, Floors, Period, Pick, Posting, Rule }
+import ./clock
+import ./rulebook { CallFilter, Floors, Pick, Posting, Rule }
 import ./rushes { Group, rush }
+import ./samples { all_day, no_repair }
 import ./workday { Repair }
-
-const no_repair = Repair { car: 0, from: clock.opening, until: clock.opening }
-
-fn all_day(rules: [Rule], cars: [Posting; 4] = [Posting {}; 4]) -> Rulebook {
-  Rulebook { periods: [Period { from: WallTime { second: clock.opening }, cars, rules }] }
-}
 
 test "one trip takes as long as the machinery says" {
   passenger = Passenger { person: 0, arrives: 9 * clock.hour, from: 10, to: 4 }

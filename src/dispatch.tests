@@ -1,26 +1,20 @@
 import json
 import ./clock
 import ./rulebook { Floors }
-import ./tower { Direction, Floor }
+import ./samples { all_day, car_at, read_rules }
 
 const noon = 12 * clock.hour
 const fifth_up = Landing { floor: 5, direction: :up }
 
-fn rules(list: Str) -> Rulebook {
-  json.decode<Rulebook>(`{"periods":[{"from":"07:00","rules":[LIST]}]}`.replace("LIST", list))
-}
-
-fn at(floor: Floor, heading: Direction? = none, riders: [Floor] = []) -> CarReading {
-  var buttons = [false; tower.floor_count]
-  for stop in riders { buttons[stop] = true }
-  height = floor * car.seconds_per_floor
-  CarReading { height, heading, load: riders.size, buttons, is_in_service: true }
-}
-
 // The fifth floor's up button has just been pressed. The nearest car is going the wrong way, the
 // next has two stops, the third has three riders for one floor, and the farthest is idle.
 fn busy_panel() -> Panel {
-  cars: List<CarReading> = [at(4, :down, [0, 1]), at(3, :up, [8, 9]), at(1, :up, [7, 7, 7]), at(15)]
+  cars: List<CarReading> = [
+    car_at(4, :down, [0, 1]),
+    car_at(3, :up, [8, 9]),
+    car_at(1, :up, [7, 7, 7]),
+    car_at(15),
+  ]
   Panel { now: noon, calls: [Call { landing: fifth_up, lit_since: noon }], cars }
 }
 
@@ -31,7 +25,7 @@ fn Dispatcher.sent(edit self, rulebook: Rulebook, panel: Panel) -> CarIndex? {
 
 fn first_sent(list: Str, panel: Panel = busy_panel()) -> CarIndex? {
   var dispatcher = Dispatcher()
-  dispatcher.sent(rules(list), panel)
+  dispatcher.sent(all_day(read_rules(list)), panel)
 }
 
 test "a rule picks among the cars that fit it" {
@@ -61,7 +55,7 @@ test "a call that fits no rule gets no car" {
 }
 
 test "a car is kept to its zone, unless the rule says otherwise" {
-  var rulebook = rules(`{"pick":"nearest"}`), dispatcher = Dispatcher()
+  var rulebook = all_day(read_rules(`{"pick":"nearest"}`)), dispatcher = Dispatcher()
   rulebook.periods[0].cars[0].zone = Floors { low: 0, high: 4 }
   expect dispatcher.sent(rulebook, busy_panel()) == 1
 
@@ -71,11 +65,12 @@ test "a car is kept to its zone, unless the rule says otherwise" {
 }
 
 test "a call keeps its car until a higher rule takes it over" {
-  rulebook = rules(`{"calls":{"lit_for_at_least":30},"pick":"emptiest"},{"pick":"nearest"}`)
+  rulebook =
+    all_day(read_rules(`{"calls":{"lit_for_at_least":30},"pick":"emptiest"},{"pick":"nearest"}`))
   var panel = busy_panel(), dispatcher = Dispatcher()
   expect dispatcher.sent(rulebook, panel) == 0
 
-  panel.cars[1] = at(5, :up, [8])
+  panel.cars[1] = car_at(5, :up, [8])
   panel.now = noon + 29
   expect dispatcher.sent(rulebook, panel) == 0
 
@@ -84,10 +79,11 @@ test "a call keeps its car until a higher rule takes it over" {
 }
 
 test "a car that fills up or is taken out gives its calls back" {
+  rulebook = all_day(read_rules(`{"pick":"nearest"}`))
   var panel = busy_panel(), dispatcher = Dispatcher()
-  expect dispatcher.sent(rules(`{"pick":"nearest"}`), panel) == 0
+  expect dispatcher.sent(rulebook, panel) == 0
   if each(true, false) { panel.cars[0].load = 12 } else { panel.cars[0].is_in_service = false }
-  expect dispatcher.sent(rules(`{"pick":"nearest"}`), panel) == 1
+  expect dispatcher.sent(rulebook, panel) == 1
 }
 
 test "a new period deals the calls again" {
@@ -102,7 +98,8 @@ test "a new period deals the calls again" {
 }
 
 test "a rule is noted each time it gives a call a car, and not while the call keeps it" {
-  rulebook = rules(`{"calls":{"lit_for_at_least":30},"pick":"nearest"},{"pick":"nearest"}`)
+  rulebook =
+    all_day(read_rules(`{"calls":{"lit_for_at_least":30},"pick":"nearest"},{"pick":"nearest"}`))
   var panel = busy_panel(), dispatcher = Dispatcher()
   for seconds in [0, 29, 30, 31] {
     panel.now = noon + seconds
@@ -128,8 +125,8 @@ test "the oldest call gets the only idle car" {
 
 test "a car has to be short of a call to be approaching it, and turns round at the lobby" {
   lobby_up = Landing { floor: 0, direction: :up }
-  expect status(at(6, :up), 1, fifth_up) == :elsewhere
-  expect status(at(6, :down), 1, fifth_up) == :elsewhere
-  expect status(at(6, :down), 1, lobby_up) == :approaching
-  expect status(at(6, :up), 1, lobby_up) == :elsewhere
+  expect status(car_at(6, :up), 1, fifth_up) == :elsewhere
+  expect status(car_at(6, :down), 1, fifth_up) == :elsewhere
+  expect status(car_at(6, :down), 1, lobby_up) == :approaching
+  expect status(car_at(6, :up), 1, lobby_up) == :elsewhere
 }

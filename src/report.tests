@@ -1,4 +1,5 @@
 import ./rulebook { Floors }
+import ./samples { all_day }
 
 test "the hours and the floors each add up to the day" {
   report = make(rulebook.house, workday.draw(each(1, 2)))
@@ -26,9 +27,8 @@ test "any rulebook gets a full report" (
   cars: [rulebook.Posting; 4],
   seed: u64,
 ) {
-  period = rulebook.Period { from: WallTime { second: clock.opening }, cars, rules }
   today = workday.draw(seed)
-  report = make(Rulebook { periods: [period] }, today)
+  report = make(all_day(rules, cars), today)
   expect report.by_floor.sum(part => part.waits.passengers) == today.passengers.size
   expect 3 <= report.unluckiest.lines.size <= 21
   expect report.unluckiest.lines.map(line => line.at.second).is_sorted()

@@ -1,14 +1,10 @@
-import ./clock
-import ./passenger { Passenger }
+import ./samples { waited }
 import ./state { Entry }
-import ./trip { Trip }
-import ./waits { Waits }
 import ./workday
 
 test "a night counts only once its last turn has been played" {
   date = Date { year: 2027, month: 3, day: 1 }
-  passenger = Passenger { person: 0, arrives: clock.opening, from: 0, to: 1 }
-  played = waits.of([Trip { passenger, fate: :waiting }])
+  played = waited([46_800])
   var state = State {}
   state.nights.put(date, Night(1, report.repair_notice(workday.draw(1)), played))
 
@@ -18,12 +14,6 @@ test "a night counts only once its last turn has been played" {
 
   state.entries.put((date, "2"), Entry { name: "bo", waits: played })
   expect league_table(state).standings.size == 2 and night_results(state, date).results.size == 2
-}
-
-// Returns the figures for a day whose passengers waited this many seconds.
-fn waited(seconds: [Int]) -> Waits {
-  passenger = Passenger { person: 0, arrives: clock.opening, from: 0, to: 1 }
-  waits.of(seconds.map(wait => Trip { passenger, fate: :riding(clock.opening + wait) }))
 }
 
 test "the standings go by nights played first, and a night's results by penalty alone" {

@@ -19,6 +19,13 @@ test "a period is in force from its first second" {
   expect rulebook.period_at(12 * clock.hour) == 1
 }
 
+test "a car's zone and parking may each be left out" {
+  cars = `"cars":[{},{"zone":{"low":1,"high":1}},{"parking":5},{}],"rules"`
+  rulebook = json.decode<Rulebook>(starting_at(["07:00"]).replace(`"rules"`, cars))
+  expect rulebook.periods[0].cars.map(car => (car.zone.low, car.zone.high, car.parking))
+    == [(0, 15, none), (1, 1, none), (0, 15, 5), (0, 15, none)]
+}
+
 test "a rule that makes no sense is refused" {
   period = `{"periods":[{"from":"07:00","rules":[RULE]}]}`
   expect is_accepted(period.replace("RULE", `{"pick":"nearest"}`))

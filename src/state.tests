@@ -1,9 +1,8 @@
 // These tests break each rule in `State.rules` on purpose. The routes never do, so nothing else
 // would notice if a rule were weakened or removed.
-import ./story { Story }
 import ./clock { WallTime }
-import ./passenger { Passenger }
-import ./trip { Trip }
+import ./samples { waited }
+import ./story { Story }
 
 const sunday = Date { year: 2027, month: 2, day: 28 }
 const monday = Date { year: 2027, month: 3, day: 1 }
@@ -12,25 +11,15 @@ const tuesday = Date { year: 2027, month: 3, day: 2 }
 const noon = WallTime { second: 12 * clock.hour }
 const repair = RepairNotice { car: "A", from: noon, until: noon }
 
-fn waits_from(arrives: Int) -> Waits {
-  waits.of([Trip { passenger: Passenger { person: 0, arrives, from: 0, to: 1 }, fate: :waiting }])
-}
+fn night(seed: u64) -> Night { Night { seed, repair, house: waited([30]) } }
 
-fn night(seed: u64) -> Night { Night { seed, repair, house: waits_from(noon.second) } }
-
-fn result(arrives: Int) -> Entry { Entry { name: "", waits: waits_from(arrives) } }
+fn result(wait: Int) -> Entry { Entry { name: "", waits: waited([wait]) } }
 
 fn rulebook_of(owner: Str) -> Private<Rulebook> { Private(owner, rulebook.house) }
 
 fn report_of(owner: Str, name: Str = "") -> Private<Report> {
   unluckiest = Story { name, from: 0, to: 1, wait: 0, lines: [] }
-  Private(owner, Report {
-    repair,
-    waits: waits_from(noon.second),
-    unluckiest,
-    by_hour: [],
-    by_floor: [],
-  })
+  Private(owner, Report { repair, waits: waited([30]), unluckiest, by_hour: [], by_floor: [] })
 }
 
 // Monday has been drawn. Ann's turn has been played, and Bo's hasn't. Di starts on Tuesday.
@@ -39,7 +28,7 @@ fn on_monday_night() -> State {
   for player in ["ann", "bo"] { state.rulebooks.put((player, monday), rulebook_of(player)) }
   state.rulebooks.put(("di", tuesday), rulebook_of("di"))
   state.nights.put(monday, night(1))
-  state.entries.put((monday, "ann"), result(noon.second))
+  state.entries.put((monday, "ann"), result(30))
   state.reports.put(("ann", monday), report_of("ann"))
   state.entries.put((monday, "bo"), Entry { name: "" })
   state
@@ -94,8 +83,8 @@ fn State.erase_turn(edit self, player: Str) {
 }
 
 test "an entry is made at the draw, and its result never changes" {
-  expect is_allowed("", state => state.finish_turn("bo", result(clock.opening), report_of("bo")))
-  expect not is_allowed("", state => state.entries.put((monday, "ann"), result(clock.opening)))
+  expect is_allowed("", state => state.finish_turn("bo", result(60), report_of("bo")))
+  expect not is_allowed("", state => state.entries.put((monday, "ann"), result(60)))
   expect not is_allowed("", state => state.entries.put((monday, "bo"), Entry { name: "cy" }))
   expect not is_allowed("", state => state.entries.put((monday, "cy"), Entry { name: "" }))
   expect not is_allowed("", state => state.entries.put((tuesday, "bo"), Entry { name: "" }))
@@ -107,10 +96,7 @@ test "an entry starts without a result" {
   has_result = each(false, true)
   is_drawn = is_allowed("", state => {
     state.nights.put(tuesday, night(2))
-    state.entries.put(
-      (tuesday, "bo"),
-      if has_result { result(noon.second) } else { Entry { name: "" } },
-    )
+    state.entries.put((tuesday, "bo"), if has_result { result(30) } else { Entry { name: "" } })
     if has_result { state.reports.put(("bo", tuesday), report_of("bo")) }
   })
 
@@ -118,15 +104,15 @@ test "an entry starts without a result" {
 }
 
 test "a report belongs to its player, and never changes" {
-  expect is_allowed("", state => state.finish_turn("bo", result(noon.second), report_of("bo")))
-  expect not is_allowed("", state => state.finish_turn("bo", result(noon.second), report_of("ann")))
+  expect is_allowed("", state => state.finish_turn("bo", result(30), report_of("bo")))
+  expect not is_allowed("", state => state.finish_turn("bo", result(30), report_of("ann")))
   expect not is_allowed("", state => state.reports.put(("ann", monday), report_of("ann", "Zoe")))
   expect not is_allowed("bo", state => state.reports.remove(("ann", monday)))
   expect not is_allowed("bo", state => state.erase_turn("ann"))
 }
 
 test "a result and its report come and go together" {
-  expect not is_allowed("", state => state.entries.put((monday, "bo"), result(noon.second)))
+  expect not is_allowed("", state => state.entries.put((monday, "bo"), result(30)))
   expect not is_allowed("", state => state.reports.put(("bo", monday), report_of("bo")))
   expect not is_allowed("ann", state => state.reports.remove(("ann", monday)))
   expect not is_allowed("ann", state => state.entries.remove((monday, "ann")))

@@ -1,16 +1,14 @@
-import ./rulebook { CarFilter, Period, Posting, Rule, Rules }
+import ./rulebook { CarFilter, Floors, Period, Posting, Rule, Rules }
 import ./rushes { Group, rush }
+import ./samples { all_day, no_repair, read_rules }
 import ./workday { Repair }
 
 const nine = 9 * clock.hour
-const no_repair = Repair { car: 0, from: clock.opening, until: clock.opening }
+
+const aside = Posting { zone: Floors { low: 1, high: 1 } }
 
 // Only car A has any floor but the first in its zone.
-fn one_car(rules: Str) -> Rulebook {
-  idle = `{"zone":{"low":1,"high":1}}`
-  period = "\"from\":\"07:00\",\"cars\":[\{},{idle},{idle},{idle}],\"rules\":[{rules}]"
-  json.decode<Rulebook>("\{\"periods\":[\{{period}}]}")
-}
+const only_car_a = [Posting {}, aside, aside, aside]
 
 fn group(size: Size, arrives: Int, from: Floor, to: Floor) -> List<Passenger> {
   List.filled_by(size, person => Passenger { person, arrives, from, to })
@@ -18,7 +16,7 @@ fn group(size: Size, arrives: Int, from: Floor, to: Floor) -> List<Passenger> {
 
 // Returns the story of the day's last passenger.
 fn last_story(rules: Str, passengers: [Passenger], repair: Repair = no_repair) -> List<Text> {
-  (rulebook, today) = (one_car(rules), Workday { passengers, repair })
+  (rulebook, today) = (all_day(read_rules(rules), only_car_a), Workday { passengers, repair })
   trip = day.play(rulebook, today).trips.first_where(trip => trip.passenger == passengers.last())
     else panic("every passenger has a trip")
   tell(trip, rulebook, today).lines.map(line => "{line.at} {line.text}")

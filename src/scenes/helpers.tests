@@ -6,6 +6,7 @@ import server/scenarios {
   BodyType, Reply, TestClient, anonymous, as_user, checkpoint, day, move_clock, wait,
 }
 import ../main
+import ../samples { rush_hours_json }
 
 // The server and its clock.
 
@@ -44,8 +45,6 @@ pub const repair_rule =
 pub fn titled(title: Str) -> Text {
   nearest.replace(`"periods"`, "\"title\":{json.quote(title)},\"periods\"")
 }
-
-const rush_hours_json: [u8] = embed "../../examples/rush-hours.json"
 
 pub fn rush_hours() -> Text { rush_hours_json.utf8_lossy() }
 

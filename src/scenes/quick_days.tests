@@ -2,12 +2,11 @@
 // passenger, whose wait tells which seed and which rules were played.
 import sim
 import ../clock { WallTime }
-import ../passenger { Passenger }
 import ../referee { Referee }
 import ../report { RepairNotice, Report }
 import ../rulebook { Pick, Rulebook }
+import ../samples { waited }
 import ../story { Story }
-import ../trip { Trip }
 import ../waits { Waits }
 
 pub data QuickDays {}
@@ -16,7 +15,7 @@ pub QuickDays is Referee {
   forward compare
 
   fn play_house(self, seed: u64) -> (RepairNotice, Waits) {
-    (repair_on(seed), one_wait(house_wait(seed)))
+    (repair_on(seed), waited([house_wait(seed)]))
   }
 
   fn play(self, rules: Rulebook, seed: u64, repair: RepairNotice) -> Referee.play {
@@ -24,7 +23,7 @@ pub QuickDays is Referee {
     Sim.delay(500)  // so that a player can leave, or the server crash, during a turn
     wait = house_wait(seed) + handicap(rules.periods[0].rules.first()?.pick else :nearest)
     unluckiest = Story { name: "", from: 0, to: 1, wait, lines: [] }
-    :played(Report { repair, waits: one_wait(wait), unluckiest, by_hour: [], by_floor: [] })
+    :played(Report { repair, waits: waited([wait]), unluckiest, by_hour: [], by_floor: [] })
   }
 }
 
@@ -51,9 +50,4 @@ fn house_wait(seed: u64) -> Int { 10 + Int(seed % 1000) }
 fn repair_on(seed: u64) -> RepairNotice {
   from = WallTime { second: clock.opening + Int(seed % 40_000) }
   RepairNotice { car: "A", from, until: WallTime { second: clock.closing } }
-}
-
-fn one_wait(seconds: Int) -> Waits {
-  passenger = Passenger { person: 0, arrives: clock.opening, from: 0, to: 1 }
-  waits.of([Trip { passenger, fate: :riding(clock.opening + seconds) }])
 }
