@@ -4,14 +4,14 @@ import time { Date }
 import ./clock { WallTime }
 import ./day { Played }
 import ./dispatch { RuleIndex }
-import ./report { RepairNotice }
+import ./report
 import ./rulebook { Rulebook }
 import ./score
 import ./story { Story }
 import ./tower { Floor }
 import ./trip { Trip }
 import ./waits { Waits }
-import ./workday { Workday }
+import ./workday { RepairRecord, Workday }
 
 // A workday to try a rulebook on, and the rules that it's up against there.
 pub data Trial { occasion: Occasion, workday: Workday, against: Rulebook, against_rules: Origin }
@@ -63,7 +63,7 @@ pub data Comparison is Json {
 pub data Row {
   day: u32?,
   date: Date?,
-  repair: RepairNotice,
+  repair: RepairRecord,
   rulebook: Waits,
   against: Waits,
   against_rules: Origin,
@@ -109,7 +109,7 @@ pub fn Outcome.row(self) -> Row {
   Row {
     day: @trial.occasion.day(),
     date: @trial.occasion.date(),
-    repair: report.repair_notice(@trial.workday),
+    repair: @trial.workday.repair.record(),
     rulebook: tried,
     against: waits.of(@against.trips),
     against_rules: @trial.against_rules,

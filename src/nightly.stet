@@ -10,10 +10,11 @@ import server/saved_state { Tx }
 import ./access
 import ./day
 import ./referee { Referee }
-import ./report { RepairNotice, Report }
+import ./report { Report }
 import ./rulebook { Rulebook }
 import ./state { database, Entry, Night, State }
 import ./waits
+import ./workday { RepairRecord }
 
 data Turn { date: Date, player: Text }
 Turn is Json { is_saved = true }
@@ -86,7 +87,7 @@ fn play(job: jobs.Job<Turn>) -> Report? {
   report
 }
 
-fn rules_and_night(state: State, turn: Turn) -> (Rulebook, u64, RepairNotice)? {
+fn rules_and_night(state: State, turn: Turn) -> (Rulebook, u64, RepairRecord)? {
   claim result?.0 == access.rulebook_for(state, turn.player, turn.date)
   claim result is none or result?.1 == state.nights.row(turn.date)?.secret_seed()
   claim result is none or result?.2 == state.nights.row(turn.date)?.repair

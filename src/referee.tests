@@ -8,7 +8,7 @@ test "a night that an older release drew is played again to the second" {
     (3, `{"car":"C","from":"15:10:00","until":"16:25:00"}`, 1_593_248),
   )
 
-  repair = json.decode<RepairNotice>(saved)
+  repair = json.decode<RepairRecord>(saved)
   replayed = report.make(rulebook.house, night_workday(u64(seed), repair))
   expect replayed.repair == repair and replayed.waits.penalty == penalty
 }

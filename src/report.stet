@@ -7,18 +7,15 @@ import ./story { Story }
 import ./tower { Floor }
 import ./trip { Trip }
 import ./waits { Waits }
-import ./wording
-import ./workday { Workday }
+import ./workday { RepairRecord, Workday }
 
 pub data Report is Json {
-  repair: RepairNotice,
+  repair: RepairRecord,
   waits: Waits,
   unluckiest: Story,
   by_hour: List<HourWaits>,
   by_floor: List<FloorWaits>,
 }
-
-pub data RepairNotice is Json { car: Text, from: WallTime, until: WallTime }
 
 // These go by when and where each passenger began to wait.
 pub data HourWaits { from: WallTime, waits: Waits }
@@ -41,20 +38,11 @@ pub fn make(rulebook: Rulebook, workday: Workday) -> Report {
 
   trips = day.play(rulebook, workday).trips
   Report {
-    repair: repair_notice(workday),
+    repair: workday.repair.record(),
     waits: waits.of(trips),
     unluckiest: story.tell(unluckiest(trips), rulebook, workday),
     by_hour: by_hour(trips),
     by_floor: by_floor(trips),
-  }
-}
-
-pub fn repair_notice(workday: Workday) -> RepairNotice {
-  repair = workday.repair
-  RepairNotice {
-    car: wording.car(repair.car),
-    from: WallTime { second: repair.from },
-    until: WallTime { second: repair.until },
   }
 }
 

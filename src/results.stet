@@ -6,12 +6,13 @@ import server/http { Anyone, Request, SignedIn }
 import server/verbs { Verbs }
 import ./access
 import ./query
-import ./report { RepairNotice, Report }
+import ./report { Report }
 import ./rulebook { Rulebook }
 import ./score { Seconds }
 import ./standings { Penalties, Player, Standing }
 import ./state { database, Entry, Night, State }
 import ./waits { Waits }
+import ./workday { RepairRecord }
 
 pub fn add_routes(edit router: http.Router<Text>) {
   router.read("GET /nights", list_nights)
@@ -24,7 +25,7 @@ pub data NightSummary is Json {
   date: Date,
   is_finished: Bool,
   players: Int,
-  repair: RepairNotice,
+  repair: RepairRecord,
   house: Waits,
 }
 

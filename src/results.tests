@@ -6,7 +6,7 @@ test "a night counts only once its last turn has been played" {
   date = Date { year: 2027, month: 3, day: 1 }
   played = waited([46_800])
   var state = State {}
-  state.nights.put(date, Night(1, report.repair_notice(workday.draw(1)), played))
+  state.nights.put(date, Night(1, workday.draw(1).repair.record(), played))
 
   state.entries.put((date, "1"), Entry { name: "ann", waits: played })
   state.entries.put((date, "2"), Entry { name: "bo" })
@@ -20,7 +20,7 @@ test "the standings go by nights played first, and a night's results by penalty 
   (first, second) = (Date { year: 2027, month: 3, day: 1 }, Date { year: 2027, month: 3, day: 2 })
   var state = State {}
   for date in [first, second] {
-    state.nights.put(date, Night(1, report.repair_notice(workday.draw(1)), waited([6, 8])))
+    state.nights.put(date, Night(1, workday.draw(1).repair.record(), waited([6, 8])))
     state.entries.put((date, "1"), Entry { name: "ann", waits: waited([10, 20]) })
   }
 

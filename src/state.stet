@@ -3,16 +3,17 @@ import time { Date }
 import server/private_rows { Private }
 import server/saved_state { Tx }
 import server/store
-import ./report { RepairNotice, Report }
+import ./report { Report }
 import ./rulebook { Rulebook }
 import ./waits { Waits }
+import ./workday { RepairRecord }
 
 // The seed gives the workday. `house` is how the house rules fared on it.
-pub type Night { seed: u64, pub readonly repair: RepairNotice, pub readonly house: Waits }
+pub type Night { seed: u64, pub readonly repair: RepairRecord, pub readonly house: Waits }
 
 pub Night is store.Row
 
-pub fn Night.new(seed: u64, take repair: RepairNotice, house: Waits) -> Night {
+pub fn Night.new(seed: u64, take repair: RepairRecord, house: Waits) -> Night {
   Night { seed, repair, house }
 }
 

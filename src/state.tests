@@ -9,7 +9,7 @@ const monday = Date { year: 2027, month: 3, day: 1 }
 const tuesday = Date { year: 2027, month: 3, day: 2 }
 
 const noon = WallTime { second: 12 * clock.hour }
-const repair = RepairNotice { car: "A", from: noon, until: noon }
+const repair = RepairRecord { car: "A", from: noon, until: noon }
 
 fn night(seed: u64) -> Night { Night { seed, repair, house: waited([30]) } }
 

@@ -1,16 +1,31 @@
 // A day's crowds and its repair, which are drawn from a seed before any rules are looked at.
+import json { Json }
 import random { Rng }
-import ./clock { Second, hour, minute }
+import ./clock { Second, WallTime, hour, minute }
 import ./passenger { Passenger }
 import ./tower { CarIndex, Floor }
+import ./wording
 
 pub data Workday { passengers: List<Passenger>, repair: Repair }
   where every i in 1..passengers.size { passengers[i - 1].arrives <= passengers[i].arrives }
 
+// A repair as the building plays it.
 pub data Repair { car: CarIndex, from: Second, until: Second }
 
 pub fn Repair.takes_out(self, car: CarIndex, now: Second) -> Bool {
   car == @car and @from <= now < @until
+}
+
+// A repair as it's saved and published. A night's is more than a display, since its times are the
+// ones that the night is played with.
+pub data RepairRecord is Json { car: Text, from: WallTime, until: WallTime }
+
+pub fn Repair.record(self) -> RepairRecord {
+  RepairRecord {
+    car: wording.car(@car),
+    from: WallTime { second: @from },
+    until: WallTime { second: @until },
+  }
 }
 
 // One floor holds a big meeting each afternoon, and everyone leaves it at once.

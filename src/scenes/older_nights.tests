@@ -4,11 +4,11 @@ import server/scenarios { anonymous, becomes_true, start, wait }
 import ../clock { hour }
 import ../day
 import ../referee { Referee }
-import ../report { RepairNotice }
+import ../report
 import ../rulebook { Rulebook }
 import ../score { Seconds }
 import ../waits { Waits }
-import ../workday { Repair }
+import ../workday { Repair, RepairRecord }
 import ./helpers {
   column, compare_rules, enter, first_night, house_rulebook, nearest, pass_night, places,
   repair_rule, skip_to_midnight, with_server,
@@ -21,12 +21,12 @@ data OlderNights {}
 OlderNights is Referee {
   forward play, compare
 
-  fn play_house(self, seed: u64) -> (RepairNotice, Waits) {
+  fn play_house(self, seed: u64) -> (RepairRecord, Waits) {
     var drawn = workday.draw(seed)
     Repair { car, from, until } = drawn.repair
     moved = if from == 12 * hour { 9 * hour } else { 12 * hour }
     drawn.repair = Repair { car, from: moved, until: moved + until - from }
-    (report.repair_notice(drawn), waits.of(day.play(rulebook.house, drawn).trips))
+    (drawn.repair.record(), waits.of(day.play(rulebook.house, drawn).trips))
   }
 }
 
@@ -62,7 +62,7 @@ data OlderRides {}
 OlderRides is Referee {
   forward play_house, compare
 
-  fn play(self, rules: Rulebook, seed: u64, repair: RepairNotice) -> Referee.play {
+  fn play(self, rules: Rulebook, seed: u64, repair: RepairRecord) -> Referee.play {
     played = referee.night_workday(seed, repair)
     rides = day.play(rules, played).trips.map(trip => Int(trip.ride()))
     var made = report.make(rules, played)

@@ -3,7 +3,6 @@
 import json
 import ../comparison { Comparison, Total, Trial, Unluckiest }
 import ../referee { Referee }
-import ../report
 import ../rulebook { Rulebook }
 import ../story { Story }
 import ../trip { Trip }
@@ -36,6 +35,6 @@ pub QuickComparisons is Referee {
 }
 
 fn describe(trial: Trial) -> Text {
-  repair = json.encode(report.repair_notice(trial.workday))
+  repair = json.encode(trial.workday.repair.record())
   "{trial.occasion} {repair} {trial.against_rules} {json.encode(trial.against)}"
 }

@@ -3,22 +3,23 @@
 import sim
 import ../clock { WallTime }
 import ../referee { Referee }
-import ../report { RepairNotice, Report }
+import ../report { Report }
 import ../rulebook { Pick, Rulebook }
 import ../samples { waited }
 import ../story { Story }
 import ../waits { Waits }
+import ../workday { RepairRecord }
 
 pub data QuickDays {}
 
 pub QuickDays is Referee {
   forward compare
 
-  fn play_house(self, seed: u64) -> (RepairNotice, Waits) {
+  fn play_house(self, seed: u64) -> (RepairRecord, Waits) {
     (repair_on(seed), waited([house_wait(seed)]))
   }
 
-  fn play(self, rules: Rulebook, seed: u64, repair: RepairNotice) -> Referee.play {
+  fn play(self, rules: Rulebook, seed: u64, repair: RepairRecord) -> Referee.play {
     if Hold.stops_turns() or sim.should_fail("play") { return :interrupted }
     Sim.delay(500)  // so that a player can leave, or the server crash, during a turn
     wait = house_wait(seed) + handicap(rules.periods[0].rules.first()?.pick else :nearest)
@@ -47,7 +48,7 @@ pub table handicap(pick: Pick) -> Int {
 
 fn house_wait(seed: u64) -> Int { 10 + Int(seed % 1000) }
 
-fn repair_on(seed: u64) -> RepairNotice {
+fn repair_on(seed: u64) -> RepairRecord {
   from = WallTime { second: clock.opening + Int(seed % 40_000) }
-  RepairNotice { car: "A", from, until: WallTime { second: clock.closing } }
+  RepairRecord { car: "A", from, until: WallTime { second: clock.closing } }
 }
