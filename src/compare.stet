@@ -81,7 +81,7 @@ pub fn night_trial(state: State, caller: SignedIn<Text>, date: Date, given: Rule
   claim if succeeds {
     state.is_finished(date)
       and state.nights.row(date) is some(night)
-      and result.workday == referee.night_workday(night.secret_seed(), night.repair)
+      and result.workday == night.secret_recipe().workday()
       and result.occasion == :night(date, results.rival_penalties(state, caller.id, date))
   }
 
@@ -100,7 +100,7 @@ pub fn finished_workday(state: State, date: Date) -> Workday {
     fail error.conflict("that night is still being played", code: "not_played_yet")
   }
 
-  referee.night_workday(night.secret_seed(), night.repair)
+  night.secret_recipe().workday()
 }
 
 fn opponent(given: Rulebook?, own: Rulebook?) -> (Rulebook, Origin) {

@@ -30,7 +30,7 @@ claim never uses private_rows.read_as except [
 ]
 
 // A night's seed is read only to play a turn, or to replay a night that has finished.
-claim never uses state.Night.secret_seed except [nightly.rules_and_night, compare.finished_workday]
+claim never uses state.Night.secret_recipe except [nightly.set_up, compare.finished_workday]
 
 // Nobody is signed up unless the join code has admitted them. package.stet rules out the library's
 // other ways to add a member.

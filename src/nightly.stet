@@ -8,13 +8,11 @@ import server/jobs
 import server/private_rows { Private }
 import server/saved_state { Tx }
 import ./access
-import ./day
+import ./recipe { Recipe }
 import ./referee { Referee }
 import ./report { Report }
 import ./rulebook { Rulebook }
 import ./state { database, Entry, Night, State }
-import ./waits
-import ./workday { RepairRecord }
 
 data Turn { date: Date, player: Text }
 Turn is Json { is_saved = true }
@@ -39,7 +37,9 @@ pub fn add_work(edit router: http.Router<Text>) {
 fn draw(edit state: State, edit tx: Tx) {
   claim every date: Date {
     if (old state).nights.row(date) is none and state.nights.row(date) is some(night) {
-      (night.repair, night.house) == Referee.play_house(night.secret_seed())
+      last Referee.play_house(seed) returned (repair, house)
+        and (night.repair, night.house) == (repair, house)
+        and night.secret_recipe() == Recipe(seed, repair)
     }
   }
 
@@ -72,28 +72,32 @@ fn draw(edit state: State, edit tx: Tx) {
 
 // Returns none if the player has left.
 fn play(job: jobs.Job<Turn>) -> Report? {
-  claim before rules_and_night(_, turn) { turn == job.value }
-  claim before Referee.play(rules, seed, repair) {
-    last rules_and_night returned some(found) and found == (rules, seed, repair)
+  claim before set_up(_, turn) { turn == job.value }
+  claim before Referee.play(rules, recipe) {
+    last set_up returned some(setup) and setup == Setup { rules, recipe }
   }
 
   claim if succeeds and result is some(report) {
     last Referee.play returned :played(played) and played == report
   }
 
-  (rules, seed, repair) = try rules_and_night(database.state(), job.value)
+  Setup { rules, recipe } = try set_up(database.state(), job.value)
   :played(report) =
-    Referee.play(rules, seed, repair) else fail error.unavailable("the turn was interrupted")
+    Referee.play(rules, recipe) else fail error.unavailable("the turn was interrupted")
   report
 }
 
-fn rules_and_night(state: State, turn: Turn) -> (Rulebook, u64, RepairRecord)? {
-  claim result?.0 == access.rulebook_for(state, turn.player, turn.date)
-  claim result is none or result?.1 == state.nights.row(turn.date)?.secret_seed()
-  claim result is none or result?.2 == state.nights.row(turn.date)?.repair
+// What a turn is played with.
+data Setup { rules: Rulebook, recipe: Recipe }
+
+fn set_up(state: State, turn: Turn) -> Setup? {
+  claim result?.rules == access.rulebook_for(state, turn.player, turn.date)
+  claim result is none or result?.recipe == state.nights.row(turn.date)?.secret_recipe()
+  claim result is none or result?.recipe.repair == state.nights.row(turn.date)?.repair
 
   night = state.nights.get(turn.date) else panic("a night is never removed")
-  (try access.rulebook_for(state, turn.player, turn.date), night.secret_seed(), night.repair)
+  rules = try access.rulebook_for(state, turn.player, turn.date)
+  Setup { rules, recipe: night.secret_recipe() }
 }
 
 fn save(edit state: State, edit _tx: Tx, turn: Turn, played: Report?) {

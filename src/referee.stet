@@ -3,32 +3,18 @@
 import cores
 import ./comparison { Comparison, Outcome, Trial }
 import ./day
+import ./recipe { Recipe }
 import ./report { Report }
 import ./rulebook { Rulebook }
 import ./waits { Waits }
-import ./workday { RepairRecord, Workday }
+import ./workday { RepairRecord }
 
 pub port Referee {
   // Returns the workday's repair, and how the house rules fare on it.
   play_house(seed: u64) pure -> (RepairRecord, Waits)
 
-  play(rules: Rulebook, seed: u64, repair: RepairRecord) within forever
-    -> played(Report) | interrupted
-
+  play(rules: Rulebook, recipe: Recipe) within forever -> played(Report) | interrupted
   compare(rules: Rulebook, trials: [Trial]) within forever -> compared(Comparison) | interrupted
-}
-
-// Returns a night's workday, from the seed and the repair that were saved with it. The seed alone
-// won't do, since older nights were drawn when a repair could start only from 09:00 to 16:00.
-pub fn night_workday(seed: u64, repair: RepairRecord) -> Workday {
-  claim result.passengers == workday.draw(seed).passengers
-  claim result.repair.car == workday.draw(seed).repair.car
-  claim result.repair.from == repair.from.second and result.repair.until == repair.until.second
-
-  var drawn = workday.draw(seed)
-  drawn.repair.from = repair.from.second
-  drawn.repair.until = repair.until.second
-  drawn
 }
 
 default Referee = FullDays {}
@@ -37,19 +23,21 @@ pub type FullDays {}
 
 pub FullDays is Referee {
   fn play_house(self, seed: u64) -> (RepairRecord, Waits) {
-    claim result.1 == waits.of(day.play(rulebook.house, workday.draw(seed)).trips)
+    spec repair = result.0
+    spec house = result.1
+    claim house == waits.of(day.play(rulebook.house, workday.draw(seed)).trips)
 
     // With this repair, the players get the very workday that the house rules played.
-    claim night_workday(seed, result.0) == workday.draw(seed)
+    claim Recipe(seed, repair).workday() == workday.draw(seed)
 
     drawn = workday.draw(seed)
     (drawn.repair.record(), waits.of(day.play(rulebook.house, drawn).trips))
   }
 
-  fn play(self, rules: Rulebook, seed: u64, repair: RepairRecord) -> Referee.play {
-    claim if result is :played(made) { made == report.make(rules, night_workday(seed, repair)) }
+  fn play(self, rules: Rulebook, recipe: Recipe) -> Referee.play {
+    claim if result is :played(made) { made == report.make(rules, recipe.workday()) }
 
-    played = cores.compute(() => report.make(rules, night_workday(seed, repair)))
+    played = cores.compute(() => report.make(rules, recipe.workday()))
     :played(played else return :interrupted)
   }
 

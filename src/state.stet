@@ -3,12 +3,14 @@ import time { Date }
 import server/private_rows { Private }
 import server/saved_state { Tx }
 import server/store
+import ./recipe { Recipe }
 import ./report { Report }
 import ./rulebook { Rulebook }
 import ./waits { Waits }
 import ./workday { RepairRecord }
 
-// The seed gives the workday. `house` is how the house rules fared on it.
+// The seed and the repair together fix the workday, as recipe.stet explains. `house` is how the
+// house rules fared on it.
 pub type Night { seed: u64, pub readonly repair: RepairRecord, pub readonly house: Waits }
 
 pub Night is store.Row
@@ -17,8 +19,8 @@ pub fn Night.new(seed: u64, take repair: RepairRecord, house: Waits) -> Night {
   Night { seed, repair, house }
 }
 
-// Nobody is shown this, so main.stet says who may ask for it.
-pub fn Night.secret_seed(self) -> u64 { @seed }
+// This holds the seed, so main.stet says who may ask for it.
+pub fn Night.secret_recipe(self) -> Recipe { Recipe(@seed, @repair) }
 
 // A player's part in a night, which anyone may see. `waits` is none until it's been played.
 pub data Entry { name: Text, waits: Waits? = none }

@@ -3,6 +3,7 @@ import json
 import server/scenarios { anonymous, becomes_true, start, wait }
 import ../clock { hour }
 import ../day
+import ../recipe { Recipe }
 import ../referee { Referee }
 import ../report
 import ../rulebook { Rulebook }
@@ -62,8 +63,8 @@ data OlderRides {}
 OlderRides is Referee {
   forward play_house, compare
 
-  fn play(self, rules: Rulebook, seed: u64, repair: RepairRecord) -> Referee.play {
-    played = referee.night_workday(seed, repair)
+  fn play(self, rules: Rulebook, recipe: Recipe) -> Referee.play {
+    played = recipe.workday()
     rides = day.play(rules, played).trips.map(trip => Int(trip.ride()))
     var made = report.make(rules, played)
     made.waits.mean_ride = Seconds.units(10 * rides.sum()).div(rides.size, :half_up)

@@ -2,6 +2,7 @@
 // passenger, whose wait tells which seed and which rules were played.
 import sim
 import ../clock { WallTime }
+import ../recipe { Recipe, seed_in }
 import ../referee { Referee }
 import ../report { Report }
 import ../rulebook { Pick, Rulebook }
@@ -19,9 +20,10 @@ pub QuickDays is Referee {
     (repair_on(seed), waited([house_wait(seed)]))
   }
 
-  fn play(self, rules: Rulebook, seed: u64, repair: RepairRecord) -> Referee.play {
+  fn play(self, rules: Rulebook, recipe: Recipe) -> Referee.play {
     if Hold.stops_turns() or sim.should_fail("play") { return :interrupted }
     Sim.delay(500)  // so that a player can leave, or the server crash, during a turn
+    (seed, repair) = (seed_in(recipe), recipe.repair)
     wait = house_wait(seed) + handicap(rules.periods[0].rules.first()?.pick else :nearest)
     unluckiest = Story { name: "", from: 0, to: 1, wait, lines: [] }
     :played(Report { repair, waits: waited([wait]), unluckiest, by_hour: [], by_floor: [] })

@@ -1,4 +1,9 @@
 import json
+import ./report
+import ./rulebook
+
+// For a referee that stands in for the workday.
+pub fn seed_in(recipe: Recipe) -> u64 { recipe.seed }
 
 // The release in which repairs started from 09:00 to 16:00 gave these repairs and penalties.
 test "a night that an older release drew is played again to the second" {
@@ -9,6 +14,6 @@ test "a night that an older release drew is played again to the second" {
   )
 
   repair = json.decode<RepairRecord>(saved)
-  replayed = report.make(rulebook.house, night_workday(u64(seed), repair))
+  replayed = report.make(rulebook.house, Recipe(u64(seed), repair).workday())
   expect replayed.repair == repair and replayed.waits.penalty == penalty
 }
