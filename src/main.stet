@@ -19,6 +19,7 @@ import ./nightly
 import ./practice
 import ./privacy
 import ./results
+import ./standings
 import ./state { database }
 import ./submissions
 
@@ -52,6 +53,7 @@ fn add_routes(edit router: http.Router<Text>) {
   health.add_routes(edit router)
   practice.add_routes(edit router)
   results.add_routes(edit router)
+  standings.add_routes(edit router)
   submissions.add_routes(edit router)
   nightly.add_work(edit router)
   router.health("/healthz", () => true)

@@ -8,8 +8,9 @@ import ./compare
 import ./comparison { Trial }
 import ./health
 import ./report { Report }
-import ./results { LeagueTable, NightList, NightReport, NightResults, Wanted }
+import ./results { NightList, NightReport, NightResults, Wanted }
 import ./rulebook { Rulebook }
+import ./standings { LeagueTable }
 import ./state { State }
 import ./submissions { Submission }
 
@@ -38,7 +39,7 @@ fn reply_to(state: State, caller: SignedIn<Text>, get: Get) -> Reply fails nothi
       :nights(wanted) => Reply.nights(results.night_list(state, wanted))
       :night(date) => :night(results.night_results(state, date))
       :report(date) => :report(results.night_report(state, caller, date))
-      :standings => :standings(results.league_table(state))
+      :standings => :standings(standings.league_table(state))
       :rulebook => :rulebook(submissions.own_submission(state, caller))
       :health(today, hour) => :health(health.are_nights_on_time(state, today, hour))
     }

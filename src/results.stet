@@ -1,4 +1,4 @@
-// The routes that show how the nights went.
+// The routes that list the nights, and show how one of them went.
 import error
 import json { Json }
 import time { Date }
@@ -8,8 +8,7 @@ import ./access
 import ./query
 import ./report { Report }
 import ./rulebook { Rulebook }
-import ./score { Seconds }
-import ./standings { Penalties, Player, Standing }
+import ./score
 import ./state { database, Entry, Night, State }
 import ./waits { Waits }
 import ./workday { RepairRecord }
@@ -18,7 +17,6 @@ pub fn add_routes(edit router: http.Router<Text>) {
   router.read("GET /nights", list_nights)
   router.read("GET /nights/:date", show_night)
   router.read("GET /nights/:date/report", show_report)
-  router.read("GET /standings", show_standings)
 }
 
 pub data NightSummary is Json {
@@ -163,92 +161,4 @@ pub fn night_report(state: State, caller: SignedIn<Text>, date: Date) -> NightRe
   (report, rulebook) =
     access.own_report(state, caller, date) else panic("a report is saved with its result")
   NightReport { date, report, rulebook }
-}
-
-pub data LeagueTable { nights: List<Date>, house_score: Seconds?, standings: List<Standing> }
-LeagueTable is Json { writes_null = true }
-
-fn show_standings(_: Anyone, request: Request) -> LeagueTable {
-  database.read(request, state => league_table(state))
-}
-
-pub fn league_table(state: State) -> LeagueTable {
-  claim result.nights == counted_dates(state)
-  claim result.standings == standings.of(result.nights.map(date => penalties_on(state, date)))
-
-  dates = counted_dates(state)
-  nights = dates.map(date => penalties_on(state, date))
-  LeagueTable {
-    nights: dates,
-    house_score: standings.house_score(nights),
-    standings: standings.of(nights),
-  }
-}
-
-// Returns the latest finished nights, newest first.
-fn counted_dates(state: State) -> List<Date> {
-  claim result.size <= standings.nights_counted
-  claim every i in 1..result.size { result[i - 1] > result[i] }
-  claim every date in result {
-    state.nights.row(date) is not none and state.is_finished(date)
-  }
-
-  // A finished night is left out only to make room for newer ones.
-  claim every date: Date {
-    if state.nights.row(date) is not none and state.is_finished(date) and not result.has(date) {
-      result.size == standings.nights_counted and every counted in result { counted > date }
-    }
-  }
-
-  var dates = List<Date>()
-  for row in state.nights.all().reversed() {
-    invariant dates.size <= standings.nights_counted
-    invariant every i in 1..dates.size { dates[i - 1] > dates[i] }
-    invariant every date: Date {
-      if _rest.rows_left().has(date) {
-        every counted in dates { counted > date }
-      } else if state.nights.row(date) is not none and state.is_finished(date) {
-        dates.has(date)
-      } else {
-        true
-      }
-    }
-
-    if dates.size == standings.nights_counted { break }
-    if state.is_finished(row.key()) { dates.push(row.key()) }
-  }
-
-  dates
-}
-
-fn penalties_on(state: State, date: Date) -> Penalties {
-  claim state.nights.row(date) is some(night)
-    and result.house == night.house.penalty
-    and result.passengers == night.house.passengers
-  claim every id: Text {
-    if state.entries.row((date, id)) is some(entry) {
-      result.players.get(Player { id, name: entry.name }) == entry.waits?.penalty
-    }
-  }
-
-  claim every player, _ in result.players {
-    state.entries.row((date, player.id))?.name == player.name
-  }
-
-  night = state.nights.get(date) else panic("its date came from the table")
-  entries = state.entries.all().under(date).to_list()
-  prove every (key, entry) in entries { key.0 == date and state.entries.row(key) == entry }
-  prove every id: Text {
-    state.entries.row((date, id)) is none or entries.map(row => row.0).has((date, id))
-  }
-
-  prove every id: Text {
-    state.entries.row((date, id)) is none or any (key, _) in entries { key == (date, id) }
-  }
-
-  players = Map.of(entries, (((_, id), entry)) => {
-    (Player { id, name: entry.name }, entry.played_waits().penalty)
-  })
-
-  Penalties { passengers: night.house.passengers, house: night.house.penalty, players }
 }

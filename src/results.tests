@@ -1,4 +1,5 @@
 import ./samples { waited }
+import ./standings { league_table }
 import ./state { Entry }
 import ./workday
 

@@ -1,9 +1,15 @@
 // The league table, which compares every player over the same nights.
 import json { Json }
+import time { Date }
+import server/http { Anyone, Request }
+import server/verbs { Verbs }
 import ./score { Seconds }
+import ./state { database, State }
+
+pub fn add_routes(edit router: http.Router<Text>) { router.read("GET /standings", show_standings) }
 
 // How many of the latest finished nights count.
-pub const nights_counted = 7
+const nights_counted = 7
 
 pub data Player { id: Text, name: Text }
 
@@ -16,6 +22,90 @@ pub data Standing is Json {
   nights_played: Int,
   penalty: Int,
   score: Seconds,
+}
+
+pub data LeagueTable { nights: List<Date>, house_score: Seconds?, standings: List<Standing> }
+LeagueTable is Json { writes_null = true }
+
+fn show_standings(_: Anyone, request: Request) -> LeagueTable {
+  database.read(request, state => league_table(state))
+}
+
+pub fn league_table(state: State) -> LeagueTable {
+  claim result.nights == counted_dates(state)
+  claim result.standings == of(result.nights.map(date => penalties_on(state, date)))
+
+  dates = counted_dates(state)
+  nights = dates.map(date => penalties_on(state, date))
+  LeagueTable { nights: dates, house_score: house_score(nights), standings: of(nights) }
+}
+
+// Returns the latest finished nights, newest first.
+fn counted_dates(state: State) -> List<Date> {
+  claim result.size <= nights_counted
+  claim every i in 1..result.size { result[i - 1] > result[i] }
+  claim every date in result {
+    state.nights.row(date) is not none and state.is_finished(date)
+  }
+
+  // A finished night is left out only to make room for newer ones.
+  claim every date: Date {
+    if state.nights.row(date) is not none and state.is_finished(date) and not result.has(date) {
+      result.size == nights_counted and every counted in result { counted > date }
+    }
+  }
+
+  var dates = List<Date>()
+  for row in state.nights.all().reversed() {
+    invariant dates.size <= nights_counted
+    invariant every i in 1..dates.size { dates[i - 1] > dates[i] }
+    invariant every date: Date {
+      if _rest.rows_left().has(date) {
+        every counted in dates { counted > date }
+      } else if state.nights.row(date) is not none and state.is_finished(date) {
+        dates.has(date)
+      } else {
+        true
+      }
+    }
+
+    if dates.size == nights_counted { break }
+    if state.is_finished(row.key()) { dates.push(row.key()) }
+  }
+
+  dates
+}
+
+fn penalties_on(state: State, date: Date) -> Penalties {
+  claim state.nights.row(date) is some(night)
+    and result.house == night.house.penalty
+    and result.passengers == night.house.passengers
+  claim every id: Text {
+    if state.entries.row((date, id)) is some(entry) {
+      result.players.get(Player { id, name: entry.name }) == entry.waits?.penalty
+    }
+  }
+
+  claim every player, _ in result.players {
+    state.entries.row((date, player.id))?.name == player.name
+  }
+
+  night = state.nights.get(date) else panic("its date came from the table")
+  entries = state.entries.all().under(date).to_list()
+  prove every (key, entry) in entries { key.0 == date and state.entries.row(key) == entry }
+  prove every id: Text {
+    state.entries.row((date, id)) is none or entries.map(row => row.0).has((date, id))
+  }
+
+  prove every id: Text {
+    state.entries.row((date, id)) is none or any (key, _) in entries { key == (date, id) }
+  }
+
+  players = Map.of(entries, (((_, id), entry)) => {
+    (Player { id, name: entry.name }, entry.played_waits().penalty)
+  })
+
+  Penalties { passengers: night.house.passengers, house: night.house.penalty, players }
 }
 
 // What a player is ranked by.
@@ -33,7 +123,7 @@ fn tally_of(player: Player, nights: [Penalties]) -> Tally {
 
 // Nights played come first, since leaving erases a player's bad nights, and someone who has come
 // back looks just like a newcomer.
-fn Tally.beats(self, other: Tally) -> Bool {
+fn Tally.outranks(self, other: Tally) -> Bool {
   @nights_played > other.nights_played
     or (@nights_played == other.nights_played and @penalty < other.penalty)
 }
@@ -76,14 +166,14 @@ pub fn of(nights: [Penalties]) -> List<Standing> {
 fn row_of(player: Player, nights: [Penalties], tallies: [Tally]) -> Standing {
   claim is_true_of(result, player, nights)
   claim result.rank
-    == 1 + tallies.count(other => other.beats(Tally {
+    == 1 + tallies.count(other => other.outranks(Tally {
       nights_played: result.nights_played,
       penalty: result.penalty,
     }))
 
   mine = tally_of(player, nights)
   Standing {
-    rank: 1 + tallies.count(other => other.beats(mine)),
+    rank: 1 + tallies.count(other => other.outranks(mine)),
     name: player.name,
     nights_played: mine.nights_played,
     penalty: mine.penalty,
@@ -137,7 +227,7 @@ fn everyone_in(nights: [Penalties]) -> List<Player> {
 }
 
 // Returns none if there are no nights.
-pub fn house_score(nights: [Penalties]) -> Seconds? {
+fn house_score(nights: [Penalties]) -> Seconds? {
   if nights.is_empty() { return none }
   score.in_seconds(nights.sum(night => night.house), nights.sum(night => night.passengers))
 }
