@@ -10,8 +10,9 @@ import ./access
 import ./comparison { Comparison, Origin, Trial }
 import ./practice
 import ./referee { Referee }
-import ./results
+import ./results { has_lower_penalty }
 import ./rulebook { Rulebook }
+import ./score
 import ./state { database, State }
 import ./workday { Workday }
 
@@ -30,10 +31,10 @@ pub fn add_routes(edit router: http.Router<Text>) {
   router.with(limits, group => group.write("POST /compare", compare))
 }
 
-data Wanted { rulebook: Rulebook, against: Rulebook?, days: Days?, nights: Nights? }
+data CompareBody { rulebook: Rulebook, against: Rulebook?, days: Days?, nights: Nights? }
   where (days is none) != (nights is none), "must have either days or nights"
 
-Wanted is Json
+CompareBody is Json
 
 const max_workdays = 10
 
@@ -45,7 +46,7 @@ type Nights = List<Date>
   where 1 <= it.size <= max_workdays, "must have 1 to 10 dates",
     Set.of(it).size == it.size, "must have no repeats"
 
-fn compare(caller: SignedIn<Text>, request: Request, wanted: Wanted) -> Comparison {
+fn compare(caller: SignedIn<Text>, request: Request, body: CompareBody) -> Comparison {
   // So a comparison changes nothing that's stored.
   claim never uses saved_state.Store except [saved_state.Store.state]
 
@@ -54,22 +55,22 @@ fn compare(caller: SignedIn<Text>, request: Request, wanted: Wanted) -> Comparis
     player == caller.id and saved_state.Database.read returned _
   }
 
-  claim before Referee.compare(rules, _) { rules == wanted.rulebook and rate.enforce returned _ }
+  claim before Referee.compare(rules, _) { rules == body.rulebook and rate.enforce returned _ }
 
-  trials = database.read(request, state => trials_for(state, caller, wanted))
+  trials = database.read(request, state => trials_for(state, caller, body))
   rate.enforce(practice.practice_days, caller.id, trials.size)
-  :compared(compared) = Referee.compare(wanted.rulebook, trials)
+  :compared(compared) = Referee.compare(body.rulebook, trials)
     else fail error.unavailable("the comparison was interrupted")
   compared
 }
 
-fn trials_for(state: State, caller: SignedIn<Text>, wanted: Wanted) -> List<Trial> {
-  if wanted.days is some(days) {
-    return days.map(day => practice_trial(state, caller, day, wanted.against))
+fn trials_for(state: State, caller: SignedIn<Text>, body: CompareBody) -> List<Trial> {
+  if body.days is some(days) {
+    return days.map(day => practice_trial(state, caller, day, body.against))
   }
 
-  dates = wanted.nights else panic("a request has days or nights")
-  dates.map(date => night_trial(state, caller, date, wanted.against))
+  dates = body.nights else panic("a request has days or nights")
+  dates.map(date => night_trial(state, caller, date, body.against))
 }
 
 pub fn practice_trial(state: State, caller: SignedIn<Text>, day: u32, given: Rulebook?) -> Trial {
@@ -82,11 +83,11 @@ pub fn night_trial(state: State, caller: SignedIn<Text>, date: Date, given: Rule
     state.is_finished(date)
       and state.nights.row(date) is some(night)
       and result.workday == night.secret_recipe().workday()
-      and result.occasion == :night(date, results.rival_penalties(state, caller.id, date))
+      and result.occasion == :night(date, rival_penalties(state, caller.id, date))
   }
 
   played = finished_workday(state, date)
-  rivals = results.rival_penalties(state, caller.id, date)
+  rivals = rival_penalties(state, caller.id, date)
   (against, against_rules) = opponent(given, access.own_report(state, caller, date)?.1)
   Trial { occasion: :night(date, rivals), workday: played, against, against_rules }
 }
@@ -101,6 +102,36 @@ pub fn finished_workday(state: State, date: Date) -> Workday {
   }
 
   night.secret_recipe().workday()
+}
+
+// Returns the penalties of everyone but this player, on a night that has finished.
+fn rival_penalties(state: State, player: Str, date: Date) -> List<Int> {
+  // Among these, the player's own result takes the place that was published for it.
+  spec stored = state.entries.all().under(date).values()
+  claim if state.entries.row((date, player))?.waits is some(own) {
+    score.rank(own.penalty, result)
+      == 1 + stored.count(entry => has_lower_penalty(entry, own.penalty))
+  }
+
+  rows = state.entries.all().under(date).to_list()
+  prove every (key, entry) in rows { key.0 == date and state.entries.row(key) == entry }
+  prove if state.entries.all().under(date).values() returns entries {
+    rows.map(row => row.1) == entries
+  }
+
+  others = rows.filter((((_, id), _)) => id != player)
+  penalties = others.map(((_, entry)) => entry.played_waits().penalty)
+  prove if state.entries.row((date, player))?.waits is some(own) {
+    penalties.count(other => other < own.penalty)
+      == others.count(row => has_lower_penalty(row.1, own.penalty))
+  }
+
+  prove if state.entries.row((date, player))?.waits is some(own) {
+    others.count(row => has_lower_penalty(row.1, own.penalty))
+      == rows.map(row => row.1).count(entry => has_lower_penalty(entry, own.penalty))
+  }
+
+  penalties
 }
 
 fn opponent(given: Rulebook?, own: Rulebook?) -> (Rulebook, Origin) {

@@ -8,7 +8,7 @@ import ./compare
 import ./comparison { Trial }
 import ./health
 import ./report { Report }
-import ./results { NightList, NightReport, NightResults, Wanted }
+import ./results { NightList, NightReport, NightResults, PageQuery }
 import ./rulebook { Rulebook }
 import ./standings { LeagueTable }
 import ./state { State }
@@ -16,7 +16,7 @@ import ./submissions { Submission }
 
 // Every GET route that reads the stored data. Add a case for each new one.
 pub type Get =
-  | nights(Wanted)
+  | nights(PageQuery)
   | night(Date)
   | report(Date)
   | standings
@@ -36,7 +36,7 @@ type Reply =
 fn reply_to(state: State, caller: SignedIn<Text>, get: Get) -> Reply fails nothing {
   {
     match get {
-      :nights(wanted) => Reply.nights(results.night_list(state, wanted))
+      :nights(page) => Reply.nights(results.night_list(state, page))
       :night(date) => :night(results.night_results(state, date))
       :report(date) => :report(results.night_report(state, caller, date))
       :standings => :standings(standings.league_table(state))

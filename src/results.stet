@@ -38,28 +38,28 @@ fn summarize(state: State, date: Date, night: Night) -> NightSummary {
 }
 
 pub type PageSize = Int where 1 <= it <= 200
-pub data Wanted is http.Query { from: Date? = none, limit: PageSize = 30 }
+pub data PageQuery is http.Query { from: Date? = none, limit: PageSize = 30 }
 
 // `next` is the date of the first night on the next page.
 pub data NightList { nights: List<NightSummary>, next: Date? }
 NightList is Json { writes_null = true }
 
-fn list_nights(_: Anyone, request: Request, wanted: Wanted) -> NightList {
+fn list_nights(_: Anyone, request: Request, page: PageQuery) -> NightList {
   query.refuse_unknown(request, ["from", "limit"])
-  database.read(request, state => night_list(state, wanted))
+  database.read(request, state => night_list(state, page))
 }
 
-pub fn night_list(state: State, wanted: Wanted) -> NightList {
-  in_range = if wanted.from is some(from) {
+pub fn night_list(state: State, page: PageQuery) -> NightList {
+  in_range = if page.from is some(from) {
     state.nights.all().through(from)
   } else {
     state.nights.all()
   }
 
-  rows = in_range.reversed().limit(wanted.limit + 1).to_list()
+  rows = in_range.reversed().limit(page.limit + 1).to_list()
   NightList {
-    nights: rows.first_items(wanted.limit).map(((date, night)) => summarize(state, date, night)),
-    next: rows.get(wanted.limit)?.0,
+    nights: rows.first_items(page.limit).map(((date, night)) => summarize(state, date, night)),
+    next: rows.get(page.limit)?.0,
   }
 }
 
@@ -88,14 +88,16 @@ fn placings(state: State, date: Date) -> List<Placing> {
     }
   }
 
+  // The rank is stated twice. This is what a reader can check from the page alone.
   claim every row in result {
     row.rank == 1 + result.count(other => other.waits.penalty < row.waits.penalty)
   }
 
+  // This one counts the stored entries. So does the claim of `compare.rival_penalties`, and
+  // together they show that a replay gets the rank that was published.
+  spec stored = state.entries.all().under(date).values()
   claim every row in result {
-    row.rank
-      == 1
-        + state.entries.all().under(date).values().count(entry => beats(entry, row.waits.penalty))
+    row.rank == 1 + stored.count(entry => has_lower_penalty(entry, row.waits.penalty))
   }
 
   claim every i in 1..result.size { result[i - 1].rank <= result[i].rank }
@@ -115,36 +117,8 @@ fn placings(state: State, date: Date) -> List<Placing> {
   placed.sorted_by(placing => (placing.rank, placing.name[..]))
 }
 
-spec fn beats(entry: Entry, penalty: Int) -> Bool {
+pub spec fn has_lower_penalty(entry: Entry, penalty: Int) -> Bool {
   entry.waits is some(other) and other.penalty < penalty
-}
-
-// Returns the penalties of everyone but this player, on a night that has finished.
-pub fn rival_penalties(state: State, player: Str, date: Date) -> List<Int> {
-  // Among these, the player's own result takes the place that was published for it.
-  claim if state.entries.row((date, player))?.waits is some(own) {
-    score.rank(own.penalty, result)
-      == 1 + state.entries.all().under(date).values().count(entry => beats(entry, own.penalty))
-  }
-
-  rows = state.entries.all().under(date).to_list()
-  prove every (key, entry) in rows { key.0 == date and state.entries.row(key) == entry }
-  prove if state.entries.all().under(date).values() returns entries {
-    rows.map(row => row.1) == entries
-  }
-
-  others = rows.filter((((_, id), _)) => id != player)
-  penalties = others.map(((_, entry)) => entry.played_waits().penalty)
-  prove if state.entries.row((date, player))?.waits is some(own) {
-    penalties.count(other => other < own.penalty) == others.count(row => beats(row.1, own.penalty))
-  }
-
-  prove if state.entries.row((date, player))?.waits is some(own) {
-    others.count(row => beats(row.1, own.penalty))
-      == rows.map(row => row.1).count(entry => beats(entry, own.penalty))
-  }
-
-  penalties
 }
 
 pub data NightReport is Json { date: Date, report: Report, rulebook: Rulebook }
