@@ -17,7 +17,7 @@ import ./health
 import ./join_code
 import ./nightly
 import ./practice
-import ./privacy
+import ./privacy  // Nothing calls it, but its claims are proved only if it's part of the program.
 import ./results
 import ./standings
 import ./state { database }
