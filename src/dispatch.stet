@@ -66,11 +66,16 @@ fn Dispatcher.forget_stale(edit self, period: Size, panel: Panel) {
 fn Dispatcher.apply_rules(edit self, period: Period, panel: Panel) {
   is_repairing = panel.cars.any(reading => not reading.is_in_service)
   var stops = @count_stops(panel)
+  spec most_at_first = tower.floor_count + panel.calls.size
   for rank, rule in period.rules {
-    invariant every count in stops { count.abs() <= (rank + 2) * (1 << 50) }
+    // These bounds are only to show that no count overflows, since a day mustn't panic. Each offer
+    // of a call changes a count by one at most.
+    invariant every count in stops { count.abs() <= most_at_first + rank * panel.calls.size }
 
     for done, call in panel.calls {
-      invariant every count in stops { count.abs() <= (rank + 2) * (1 << 50) + 2 * done }
+      invariant every count in stops {
+        count.abs() <= most_at_first + rank * panel.calls.size + done
+      }
 
       current = @assignment(call.landing)
       if current is some(held) and held.rule <= rank { continue }

@@ -50,9 +50,23 @@ pub fn are_nights_on_time(state: State, today: Date, hour: time.Hour) -> Bool {
       })
 
   newest = state.last_night() else return true
-  is_early = hour < 1
-  days_ago = time.days_between(newest, today)
-  (days_ago == 1 or (is_early and days_ago == 2)) and state.nights.all().keys().all(date => {
-    state.is_finished(date) or (is_early and time.days_between(date, today) == 1)
-  })
+  if not may_be_newest(newest, today, hour) { return false }
+  state.nights.all()
+    .keys()
+    .all(date => state.is_finished(date) or may_be_unfinished(date, today, hour))
+}
+
+// Yesterday's night has the first hour after midnight in which to be drawn and played.
+fn is_grace_hour(hour: time.Hour) -> Bool { hour < 1 }
+
+fn may_be_newest(night: Date, today: Date, hour: time.Hour) -> Bool {
+  match time.days_between(night, today) {
+    1 => true
+    2 => is_grace_hour(hour)  // Yesterday's hasn't been drawn yet.
+    else => false
+  }
+}
+
+fn may_be_unfinished(night: Date, today: Date, hour: time.Hour) -> Bool {
+  is_grace_hour(hour) and time.days_between(night, today) == 1
 }

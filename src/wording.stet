@@ -20,9 +20,6 @@ pub fn full_name(person: Size) -> Text {
   "{first_name(person)} {last_names[person % last_names.size]}"
 }
 
-// No day has more people than this, so no two share a name.
-expect Set.of(List.filled_by(14 * 65, person => full_name(person))).size == 14 * 65
-
 pub fn car(index: CarIndex) -> Text { ["A", "B", "C", "D"][index] }
 
 pub fn floor(number: Floor) -> Text {

@@ -47,7 +47,7 @@ pub fn draw(seed: u64) -> Workday {
   meeting = Meeting { floor: office_floor(edit rng), starts, ends: starts + 40 * minute }
 
   for desk in office_floors {
-    for _ in 0..rng.between(35, 65) {
+    for _ in 0..rng.between(fewest_per_floor, most_per_floor) {
       var from: Floor = tower.lobby
       for errand in errands(edit rng, desk, meeting) {
         if errand.to == from { continue }
@@ -64,6 +64,12 @@ pub fn draw(seed: u64) -> Workday {
 }
 
 const office_floors: List<Floor> = [1, 2, 3, 4, 5, 6, 7, 9, 10, 11, 12, 13, 14, 15]
+
+// How many people work on each of those floors on one day.
+const fewest_per_floor = 35
+const most_per_floor = 65
+
+pub const most_people = office_floors.size * most_per_floor
 
 fn office_floor(edit rng: Rng) -> Floor { office_floors[rng.below(office_floors.size)] }
 
